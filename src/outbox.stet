@@ -1,0 +1,50 @@
+// All that a publisher saves for one subscriber. Each subscriber has a queue of their own, so a
+// hold on one can't block another.
+import ./messages { Entry, Serial }
+import ./subscription { Change, Reason }
+
+pub type Outbox {
+  pub readonly queue: Deque<Entry> = Deque(),  // The changes that aren't settled, oldest first.
+  pub readonly made: Int = 0,                  // How many changes the subscriber has ever made.
+  pub readonly serial: Serial = 1,             // The serial that the oldest change is sent with.
+  pub readonly hold: Reason? = none,           // Why the oldest change was rejected, if it was.
+}
+
+// What a clerk decides to do with a rejected change.
+pub type Resolution = correct(Change) | withdraw
+
+// One atomic write to an outbox. All but `add` are about its oldest change.
+pub type Update = add(Entry) | acknowledge | hold(Reason) | resolve(Resolution)
+
+pub fn Outbox.new() -> Outbox { Outbox {} }
+
+// Whether the request with this serial is the one to send, and to keep sending.
+pub fn Outbox.awaits(self, serial: Serial) -> Bool {
+  serial == @serial and @hold is none and not @queue.is_empty()
+}
+
+pub fn Outbox.apply(edit self, update: Update) {
+  require update is :add(_) or not @queue.is_empty()
+
+  match update {
+    :add(entry) => {
+      @queue.push_back(entry)
+      @made = entry.number
+    }
+    :acknowledge | :resolve(:withdraw) => {
+      @queue.pop_front()
+      @next_request()
+    }
+    :hold(reason) => @hold = reason
+    :resolve(:correct(change)) => {
+      @queue.set(0, Entry { number: @queue[0].number, change })
+      @next_request()
+    }
+  }
+}
+
+// A different entry is at the front, so replies about the old one must no longer match.
+fn Outbox.next_request(edit self) {
+  @serial += 1
+  @hold = none
+}
