@@ -1,0 +1,56 @@
+// The rules of a publisher. They look only at one subscriber's saved outbox, and return the effects
+// to carry out, in order. The publisher may crash between any two effects, and loses its timers.
+//
+// Only `on_timer` sends, and it sends what the outbox holds. So nothing is sent before it's saved.
+import ./messages { Entry, Reply, Request, Serial, Subscriber }
+import ./outbox { Outbox, Resolution, Update }
+import ./subscription { Change }
+
+pub const first_wait = 250ms
+pub const longest_wait = 8s
+
+// After `wait`, sends the request with this serial, if the outbox still awaits its verdict.
+pub data Timer { subscriber: Subscriber, serial: Serial, wait: Duration }
+
+pub type Effect = save(Update) | send(Request) | set_timer(Timer)
+
+// A clerk's decision. It names the rejected request, so that it can't be taken for a later one.
+pub data Decision { serial: Serial, resolution: Resolution }
+
+// The subscriber makes a change. It waits for its turn if others are ahead of it.
+pub fn on_change(subscriber: Subscriber, outbox: Outbox, change: Change) -> List<Effect> {
+  save = Effect.save(:add(Entry { number: outbox.made + 1, change }))
+  if outbox.queue.is_empty() { [save, send_now(subscriber, outbox.serial)] } else { [save] }
+}
+
+// Sends the oldest change, and waits twice as long as before for its verdict, up to a limit.
+pub fn on_timer(outbox: Outbox, timer: Timer) -> List<Effect> {
+  if not outbox.awaits(timer.serial) { return [] }
+  request = Request { subscriber: timer.subscriber, serial: timer.serial, entry: outbox.queue[0] }
+  wait = min(max(timer.wait * 2, first_wait), longest_wait)
+  [:send(request), :set_timer(Timer { ..timer, wait })]
+}
+
+// A reply that's repeated, or is about an earlier request, is ignored.
+pub fn on_reply(outbox: Outbox, reply: Reply) -> List<Effect> {
+  if not outbox.awaits(reply.serial) { return [] }
+  match reply.verdict {
+    :applied => [:save(:acknowledge), send_now(reply.subscriber, outbox.serial + 1)]
+    :rejected(reason) => [:save(:hold(reason))]
+  }
+}
+
+// A clerk can only touch a change that the house has rejected. Any other may have taken effect.
+pub fn on_decision(subscriber: Subscriber, outbox: Outbox, decision: Decision) -> List<Effect> {
+  if outbox.hold is none or decision.serial != outbox.serial { return [] }
+  [:save(:resolve(decision.resolution)), send_now(subscriber, outbox.serial + 1)]
+}
+
+// After a crash, this is called for each saved outbox.
+pub fn on_restart(subscriber: Subscriber, outbox: Outbox) -> List<Effect> {
+  if outbox.awaits(outbox.serial) { [send_now(subscriber, outbox.serial)] } else { [] }
+}
+
+fn send_now(subscriber: Subscriber, serial: Serial) -> Effect {
+  :set_timer(Timer { subscriber, serial, wait: 0s })
+}
