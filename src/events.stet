@@ -1,0 +1,15 @@
+// What an onlooker sees of a run.
+import ./house { Account }
+import ./messages { Reply, Request, Subscriber }
+import ./outbox { Update }
+
+pub type Message = request(Request) | reply(Reply)
+
+pub type Event = publisher_saved(Subscriber, Update) | house_saved(Request, Account) | sent(Message)
+
+pub fn Message.subscriber(self) -> Subscriber {
+  match self {
+    :request(request) => request.subscriber
+    :reply(reply) => reply.subscriber
+  }
+}

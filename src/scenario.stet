@@ -1,0 +1,24 @@
+// Everything that decides a run, apart from its seed.
+import ./messages { Subscriber }
+
+pub type Count = Int where it >= 0, "can't be negative"
+pub type Positive = Int where it >= 1, "has to be at least 1"
+pub type Percent = Int where 0 <= it <= 100, "has to be from 0 to 100"
+pub type Period = Duration where it >= 0s, "can't be negative"
+
+pub data Scenario {
+  publishers: Positive = 3,    // how many publisher nodes there are
+  subscribers: Positive = 20,  // how many subscribers there are
+  changes: Count = 200,        // how many changes they make in all
+  duration: Period = 2m,       // how long they go on making changes
+  mistakes: Percent = 10,      // the percentage of changes that are mistakes
+  clerk_time: Period = 20s,    // the longest that a clerk takes to get to a rejection
+  no_clerk: Bool = false,      // leave rejected changes held for good
+}
+
+// Subscribers and publishers are both numbered from 1, and subscribers are dealt out in turn.
+pub fn Scenario.publisher_of(self, subscriber: Subscriber) -> Int {
+  require Int(subscriber) >= 1
+
+  (Int(subscriber) - 1) % @publishers + 1
+}
