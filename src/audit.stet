@@ -1,0 +1,174 @@
+// Checks a run against the rules in NOTES.md, event by event.
+//
+// It keeps books of its own, and on purpose calls none of the nodes' rules and ignores their
+// serials. Otherwise one slip could be in both the nodes and their audit.
+import ./events { Event }
+import ./house { Account }
+import ./messages { Entry, Subscriber }
+import ./outbox { Update }
+import ./scenario { Scenario }
+import ./simulator { Disks }
+import ./subscription { Change, Subscription }
+
+pub table Rule | statement: Str {
+  none_lost    | "no change is lost"
+  only_once    | "no change takes effect twice"
+  in_order     | "each subscriber's changes take effect in order"
+  right_record | "the house accepts just the valid changes, and its records are right"
+  held_up      | "a rejected change holds up its subscriber until a clerk acts"
+  others_flow  | "everyone else's changes keep flowing"
+}
+
+pub data Violation { rule: Rule, subscriber: Subscriber, detail: Text }
+
+// A publisher has to send a subscriber's next change at least this often.
+const longest_silence = 8s
+
+// What the audit knows of one subscriber.
+type Ledger {
+  subscriber: Subscriber,
+  made: Int = 0,
+  owed: Deque<Entry> = Deque(),  // The changes that have yet to take effect, oldest first.
+  withdrawn: Set<Int> = Set(),   // The numbers of the changes that a clerk withdrew.
+  is_held: Bool = false,         // The oldest owed change was rejected, and no clerk has acted.
+  silent_since: Duration = 0s,   // When a request was last sent, or became due.
+  record: Subscription = :not_started,
+}
+
+pub type Audit { scenario: Scenario, ledgers: Map<Subscriber, Ledger> = Map() }
+
+pub fn Audit.new(scenario: Scenario) -> Audit { Audit { scenario } }
+
+// Fails at the first event that breaks a rule.
+pub fn Audit.watch(edit self, now: Duration, event: Event) {
+  match event {
+    :publisher_saved(subscriber, update) => @ledger(subscriber).publisher_saved(now, update)
+    :house_saved(request, account) => @ledger(request.subscriber).judged(request.entry, account)
+    :sent(:request(request)) => @ledger(request.subscriber).sent(now)
+    :sent(:reply(_)) => {}
+  }
+}
+
+// Compares the books with what's on the disks when the run is over.
+pub fn Audit.finish(self, disks: Disks) {
+  for subscriber, ledger in @ledgers {
+    if ledger.owed.first() is some(entry) and not (ledger.is_held and @scenario.no_clerk) {
+      fail ledger.violation(:none_lost, "change #{entry.number} never took effect")
+    }
+
+    outbox = disks.outboxes.get(@scenario.publisher_of(subscriber))?.get(subscriber)
+    if (outbox?.queue else Deque()) != ledger.owed {
+      fail ledger.violation(:none_lost, "the outbox doesn't hold just the changes that are owed")
+    }
+
+    if (disks.accounts.get(subscriber)?.record else Subscription.not_started) != ledger.record {
+      fail ledger.violation(:right_record, "the house's disk ends with the wrong record")
+    }
+  }
+}
+
+fn Audit.ledger(edit self, subscriber: Subscriber) -> edit Ledger {
+  @ledgers.get_or_insert(subscriber, Ledger { subscriber })
+}
+
+fn Ledger.publisher_saved(edit self, now: Duration, update: Update) {
+  match update {
+    :add(entry) => {
+      if entry.number != @made + 1 {
+        fail @violation(:none_lost, "change #{@made + 1} was saved as #{entry.number}")
+      }
+
+      if @owed.is_empty() { @silent_since = now }
+      @made += 1
+      @owed.push_back(entry)
+    }
+    :resolve(resolution) => {
+      if not @is_held {
+        fail @violation(:held_up, "a clerk touched a change that wasn't rejected")
+      }
+
+      match resolution {
+        :correct(change) => @owed[0].change = change
+        :withdraw => {
+          @withdrawn.add(@owed[0].number)
+          @owed.pop_front()
+        }
+      }
+
+      @is_held = false
+      @silent_since = now
+    }
+    // These are the publisher's own bookkeeping. If they're wrong, it shows at the house.
+    :acknowledge | :hold(_) => {}
+  }
+}
+
+fn Ledger.sent(edit self, now: Duration) {
+  silence = now - @silent_since
+  if silence > longest_silence and not @is_held and @owed.first() is some(entry) {
+    fail @violation(:others_flow, "change #{entry.number} went unsent for {silence}")
+  }
+
+  @silent_since = now
+}
+
+fn Ledger.judged(edit self, entry: Entry, account: Account) {
+  @check_turn(entry)
+  expected = record_after(@record, entry.change)
+  if (account.verdict is :applied) != (expected is not none) {
+    fail @violation(:right_record, "change #{entry.number} got the wrong verdict")
+  }
+
+  if expected is some(record) {
+    @record = record
+    @owed.pop_front()
+  } else {
+    @is_held = true
+  }
+
+  if account.record != @record {
+    fail @violation(:right_record, "change #{entry.number} left the wrong record")
+  }
+}
+
+// The house may judge only the oldest change that's owed, as it stands now.
+fn Ledger.check_turn(self, entry: Entry) {
+  name = "change #{entry.number}"
+  due = @owed.first()?.number else (@made + 1)
+  if entry.number > @made { fail @violation(:right_record, "{name} was never made") }
+  if @withdrawn.has(entry.number) {
+    fail @violation(:held_up, "{name} came back after withdrawal")
+  }
+
+  if entry.number < due {
+    fail @violation(:only_once, "{name} was judged after it took effect")
+  }
+
+  if @is_held {
+    fail @violation(:held_up, "{name} was judged while #{due} was held")
+  }
+
+  if entry.number > due {
+    fail @violation(:in_order, "{name} was judged before #{due}")
+  }
+
+  if entry != @owed[0] {
+    fail @violation(:held_up, "{name} was judged in a form that's not current")
+  }
+}
+
+fn Ledger.violation(self, rule: Rule, detail: Str) -> Violation {
+  Violation { rule, subscriber: @subscriber, detail }
+}
+
+// Returns none if the change is invalid.
+fn record_after(record: Subscription, change: Change) -> Subscription? {
+  match (change, record) {
+    (:start(address) | :move(address), _) if address.is_blank() => none
+    (:start(address), :not_started | :suspended(_)) => :active(address)
+    (:move(address), :active(_)) => :active(address)
+    (:move(address), :suspended(_)) => :suspended(address)
+    (:suspend, :active(address)) => :suspended(address)
+    else => none
+  }
+}

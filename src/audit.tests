@@ -1,0 +1,108 @@
+// An audit that passes everything would show nothing, so most of these give it a run that's wrong.
+import ./messages { Request }
+import ./outbox { Outbox }
+
+const ann = Subscriber(1)
+const start = Change.start("1 Elm St")
+const move = Change.move("2 Oak St")
+const started = Subscription.active("1 Elm St")
+const moved = Subscription.active("2 Oak St")
+const withdrawn = Event.publisher_saved(ann, :resolve(:withdraw))
+
+fn request(number: Int, change: Change) -> Request {
+  Request { subscriber: ann, serial: 1, entry: Entry { number, change } }
+}
+
+fn made(number: Int, change: Change) -> Event {
+  :publisher_saved(ann, :add(Entry { number, change }))
+}
+
+fn corrected(change: Change) -> Event { :publisher_saved(ann, :resolve(:correct(change))) }
+
+fn applied(number: Int, change: Change, record: Subscription) -> Event {
+  :house_saved(request(number, change), Account { record })
+}
+
+fn rejected(number: Int, change: Change) -> Event {
+  :house_saved(request(number, change), Account { verdict: :rejected(:never_started) })
+}
+
+fn audited(events: [Event], scenario: Scenario = Scenario {}) -> Audit {
+  var audit = Audit(scenario)
+  for event in events { audit.watch(0s, event) }
+  audit
+}
+
+test "simulated runs pass" {
+  scenario = Scenario { mistakes: each(0, 10, 100), no_clerk: each(false, true) }
+  var audit = Audit(scenario)
+  disks = simulator.run(scenario, each(0..5), (now, event) => audit.watch(now, event))
+  audit.finish(disks)
+}
+
+test "it catches a change that's lost" {
+  expect audited([made(1, start)]).finish(Disks {}) fails Violation { rule: :none_lost, .. }
+  expect audited([made(1, start), made(1, move)]) fails Violation { rule: :none_lost, .. }
+}
+
+test "a change may end up held only if there's no clerk, and only in its outbox" {
+  events = [made(1, move), rejected(1, move)]
+  var outbox = Outbox()
+  outbox.apply(:add(Entry { number: 1, change: move }))
+  disks = Disks { outboxes: Map.of_pairs([(1, Map.of_pairs([(ann, outbox)]))]) }
+
+  unstaffed = audited(events, Scenario { no_clerk: true })
+  unstaffed.finish(disks)
+  expect unstaffed.finish(Disks {}) fails Violation { rule: :none_lost, .. }
+  expect audited(events).finish(disks) fails Violation { rule: :none_lost, .. }
+}
+
+test "it catches a change that's applied twice, though the record comes out the same" {
+  once = [made(1, start), made(2, move), applied(1, start, started), applied(2, move, moved)]
+  _ = audited(once)
+  expect audited(once + [applied(2, move, moved)]) fails Violation { rule: :only_once, .. }
+}
+
+test "it catches a change that jumps the queue" {
+  expect audited([made(1, start), made(2, start), applied(2, start, started)]) fails Violation {
+    rule: :in_order,
+    ..,
+  }
+}
+
+test "it catches a wrong verdict, a wrong record and a change that nobody made" {
+  events: List<Event> = each(
+    [made(1, start), rejected(1, start)],
+    [made(1, move), applied(1, move, moved)],
+    [made(1, :start(" ")), applied(1, :start(" "), :active(" "))],
+    [made(1, start), applied(1, start, moved)],
+    [applied(1, start, started)],
+  )
+  expect audited(events) fails Violation { rule: :right_record, .. }
+}
+
+test "it catches a record that didn't stay on the house's disk" {
+  expect audited([made(1, start), applied(1, start, started)]).finish(Disks {}) fails Violation {
+    rule: :right_record,
+    ..,
+  }
+}
+
+test "it catches a hold that's broken, and a clerk's decision that's ignored" {
+  rest: List<Event> = each(
+    [applied(2, start, started)],
+    [withdrawn, rejected(1, move)],
+    [corrected(start), rejected(1, move)],
+    [withdrawn, withdrawn],
+  )
+  held = [made(1, move), made(2, start), rejected(1, move)]
+  _ = audited(held)
+  expect audited(held + rest) fails Violation { rule: :held_up, .. }
+}
+
+test "it catches a change that's kept waiting when it isn't held" {
+  sending = Event.sent(:request(request(1, start)))
+  var audit = audited([made(1, start)])
+  audit.watch(8s, sending)
+  expect audit.watch(16001ms, sending) fails Violation { rule: :others_flow, .. }
+}
