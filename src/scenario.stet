@@ -1,4 +1,5 @@
 // Everything that decides a run, apart from its seed.
+import cli
 import ./messages { Subscriber }
 
 pub type Count = Int where it >= 0, "can't be negative"
@@ -15,6 +16,8 @@ pub data Scenario {
   clerk_time: Period = 20s,    // the longest that a clerk takes to get to a rejection
   no_clerk: Bool = false,      // leave rejected changes held for good
 }
+
+pub Scenario is cli.Cli
 
 // Subscribers and publishers are both numbered from 1, and subscribers are dealt out in turn.
 pub fn Scenario.publisher_of(self, subscriber: Subscriber) -> Int {

@@ -1,0 +1,37 @@
+// Counts what happened, so that a reader can see how hard the rules were tried.
+import ./events { Event }
+
+pub type Tally {
+  made: Int = 0,
+  applied: Int = 0,
+  rejected: Int = 0,
+  corrected: Int = 0,
+  withdrawn: Int = 0,
+  sent: Int = 0,
+}
+
+pub fn Tally.new() -> Tally { Tally {} }
+
+pub fn Tally.count(edit self, event: Event) {
+  match event {
+    :publisher_saved(_, :add(_)) => @made += 1
+    :publisher_saved(_, :resolve(:correct(_))) => @corrected += 1
+    :publisher_saved(_, :resolve(:withdraw)) => @withdrawn += 1
+    :publisher_saved(_, :acknowledge | :hold(_)) => {}
+    :house_saved(_, account) => if account.verdict is :applied {
+      @applied += 1
+    } else {
+      @rejected += 1
+    }
+    :sent(_) => @sent += 1
+  }
+}
+
+pub fn Tally.lines(self) -> List<Text> {
+  waiting = @made - @applied - @withdrawn
+  [
+    "changes     {@made} made, {@applied} applied, {@withdrawn} withdrawn, {waiting} waiting",
+    "rejections  {@rejected} in all, {@corrected} corrected, {@withdrawn} withdrawn",
+    "messages    {@sent} sent",
+  ]
+}
