@@ -13,3 +13,11 @@ pub fn Message.subscriber(self) -> Subscriber {
     :reply(reply) => reply.subscriber
   }
 }
+
+pub fn Event.subscriber(self) -> Subscriber {
+  match self {
+    :publisher_saved(subscriber, _) => subscriber
+    :house_saved(request, _) => request.subscriber
+    :sent(message) => message.subscriber()
+  }
+}

@@ -3,23 +3,33 @@ import cli
 import io
 import ./agenda { OutOfTime }
 import ./audit { Audit, Rule, Violation }
-import ./scenario { Count, Scenario }
+import ./events { Event }
+import ./scenario { Count, Positive, Scenario }
 import ./simulator
 import ./tally { Tally }
+import ./timeline
 
 // Simulates publishers that relay subscription changes to a fulfillment house, and audits the run.
 data Options {
-  seed: Count = 1,  // the same seed and options give the same run
+  seed: Count = 1,    // the same seed and options give the same run
+  trace: Bool,        // print every event
+  follow: Positive?,  // print the events of this one subscriber
   scenario: Scenario,
-}
+} where (follow else 1) <= scenario.subscribers, "--follow is above --subscribers"
 
 Options is cli.Cli
+
+fn Options.shows(self, event: Event) -> Bool {
+  subscriber = @follow else return @trace
+  Int(event.subscriber()) == subscriber
+}
 
 // Prints the report, and returns whether every rule held.
 fn simulate_and_report(options: Options) -> Bool {
   var tally = Tally()
-  violation = audited_run(options.scenario, options.seed, edit tally)
+  violation = audited_run(options, options.seed, edit tally)
 
+  if options.trace or options.follow is not none { Console.print("") }
   Console.print("seed        {options.seed}")
   for line in tally.lines() { Console.print(line) }
   Console.print("")
@@ -34,10 +44,12 @@ fn simulate_and_report(options: Options) -> Bool {
 }
 
 // Stops at the first violation, and returns it.
-fn audited_run(scenario: Scenario, seed: Int, edit tally: Tally) -> Violation? {
+fn audited_run(options: Options, seed: Int, edit tally: Tally) -> Violation? {
+  scenario = options.scenario
   var audit = Audit(scenario)
   {
     disks = simulator.run(scenario, seed, (now, event) => {
+      if options.shows(event) { Console.print(timeline.line(scenario, now, event)) }
       tally.count(event)
       audit.watch(now, event)
     })

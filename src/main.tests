@@ -42,3 +42,17 @@ test "a run that's too long for the clock is refused" with scenarios {
     expect run_command("--duration 300000000h") == CommandResult { exit_code: 2, stderr }
   })
 }
+
+test "--follow prints one subscriber's part of the trace, and neither alters the run"
+    with scenarios {
+  with_tool(() => {
+    report = run_command("").stdout
+    whole = run_command("--trace").stdout
+    part = run_command("--follow 2").stdout
+    expect whole.ends_with("\n\n{report}")
+
+    wanted = whole.lines().filter(line => line.contains(" subscriber 2 "))
+    expect wanted.size > 0 and part == wanted.join("\n") + "\n\n{report}"
+    expect run_command("--follow 21").exit_code == 2
+  })
+}
