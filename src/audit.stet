@@ -45,7 +45,7 @@ pub fn Audit.watch(edit self, now: Duration, event: Event) {
     :publisher_saved(subscriber, update) => @ledger(subscriber).publisher_saved(now, update)
     :house_saved(request, account) => @ledger(request.subscriber).judged(request.entry, account)
     :sent(:request(request)) => @ledger(request.subscriber).sent(now)
-    :sent(:reply(_)) => {}
+    :sent(:reply(_)) | :lost(_) | :repeated(_) | :delayed(_, _) | :received(_) => {}
   }
 }
 

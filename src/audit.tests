@@ -34,7 +34,14 @@ fn audited(events: [Event], scenario: Scenario = Scenario {}) -> Audit {
 }
 
 test "simulated runs pass" {
-  scenario = Scenario { mistakes: each(0, 10, 100), no_clerk: each(false, true) }
+  scenario = Scenario {
+    mistakes: each(0, 10, 100),
+    no_clerk: each(false, true),
+    loss: each(0, 50, 100),
+    repeats: 50,
+    delays: 50,
+  }
+
   var audit = Audit(scenario)
   disks = simulator.run(scenario, each(0..5), (now, event) => audit.watch(now, event))
   audit.finish(disks)

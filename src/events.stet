@@ -5,7 +5,14 @@ import ./outbox { Update }
 
 pub type Message = request(Request) | reply(Reply)
 
-pub type Event = publisher_saved(Subscriber, Update) | house_saved(Request, Account) | sent(Message)
+pub type Event =
+  | publisher_saved(Subscriber, Update)
+  | house_saved(Request, Account)
+  | sent(Message)
+  | lost(Message)
+  | repeated(Message)
+  | delayed(Message, Duration)
+  | received(Message)
 
 pub fn Message.subscriber(self) -> Subscriber {
   match self {
@@ -18,6 +25,10 @@ pub fn Event.subscriber(self) -> Subscriber {
   match self {
     :publisher_saved(subscriber, _) => subscriber
     :house_saved(request, _) => request.subscriber
-    :sent(message) => message.subscriber()
+    :sent(message)
+      | :lost(message)
+      | :repeated(message)
+      | :delayed(message, _)
+      | :received(message) => message.subscriber()
   }
 }

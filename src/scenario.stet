@@ -11,13 +11,21 @@ pub data Scenario {
   publishers: Positive = 3,    // how many publisher nodes there are
   subscribers: Positive = 20,  // how many subscribers there are
   changes: Count = 200,        // how many changes they make in all
-  duration: Period = 2m,       // how long they go on making changes
+  duration: Period = 2m,       // how long the changes and the faults go on
   mistakes: Percent = 10,      // the percentage of changes that are mistakes
   clerk_time: Period = 20s,    // the longest that a clerk takes to get to a rejection
   no_clerk: Bool = false,      // leave rejected changes held for good
+  loss: Percent = 20,          // the percentage of messages that are lost
+  repeats: Percent = 10,       // the percentage of the rest that arrive twice
+  delays: Percent = 10,        // the percentage of arrivals that are delayed
+  max_delay: Period = 30s,     // the longest delay
 }
 
 pub Scenario is cli.Cli
+
+// The faults stop after a while, so that every run can end, and nothing has an excuse to be left
+// over.
+pub fn Scenario.has_faults_at(self, now: Duration) -> Bool { now < @duration }
 
 // Subscribers and publishers are both numbered from 1, and subscribers are dealt out in turn.
 pub fn Scenario.publisher_of(self, subscriber: Subscriber) -> Int {

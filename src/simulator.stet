@@ -5,13 +5,12 @@ import ./agenda { Agenda }
 import ./events { Event, Message }
 import ./house { Account }
 import ./messages { Request, Subscriber }
+import ./network
 import ./outbox { Outbox }
 import ./people
 import ./publisher { Decision, Timer }
 import ./scenario { Scenario }
 import ./subscription { Subscription, judge }
-
-const latency = 20ms
 
 // What the nodes have saved. Their rules can see nothing else.
 pub data Disks {
@@ -62,10 +61,7 @@ fn Simulator.handle(edit self, take happening: Happening) {
     :timer(timer) => {
       @run_publisher(timer.subscriber, publisher.on_timer(@outbox(timer.subscriber), timer))
     }
-    :arrival(:request(request)) => @run_house(request)
-    :arrival(:reply(reply)) => {
-      @run_publisher(reply.subscriber, publisher.on_reply(@outbox(reply.subscriber), reply))
-    }
+    :arrival(message) => @deliver(message)
   }
 }
 
@@ -128,5 +124,21 @@ fn Simulator.run_house(edit self, request: Request) {
 
 fn Simulator.send(edit self, take message: Message) {
   @events.push(:sent(message))
-  @agenda.add(latency, :arrival(message))
+  trips = network.trips(@scenario, @agenda.now, edit @rng)
+  if trips.is_empty() { @events.push(:lost(message)) }
+  if trips.size > 1 { @events.push(:repeated(message)) }
+  for trip in trips {
+    if trip.is_delayed { @events.push(:delayed(message, trip.takes)) }
+    @agenda.add(trip.takes, :arrival(message))
+  }
+}
+
+fn Simulator.deliver(edit self, message: Message) {
+  @events.push(:received(message))
+  match message {
+    :request(request) => @run_house(request)
+    :reply(reply) => {
+      @run_publisher(reply.subscriber, publisher.on_reply(@outbox(reply.subscriber), reply))
+    }
+  }
 }

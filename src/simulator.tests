@@ -41,3 +41,22 @@ test "a subscriber's outbox is on one publisher's disk" {
   expect disks.outboxes[1].keys().map(subscriber => Int(subscriber)).sorted() == [1, 3, 5]
   expect disks.outboxes[2].keys().map(subscriber => Int(subscriber)).sorted() == [2, 4]
 }
+
+test "copies of a rejected request, and of its rejection, arrive after the clerk has acted" {
+  var serials = Map<Subscriber, Int>()  // Of each subscriber's latest rejected request.
+  var resolved = Set<(Subscriber, Int)>(), late_requests = 0, late_replies = 0
+  for (_, event) in events_of(Scenario { mistakes: 30, repeats: 50, delays: 50 }, 1) {
+    match event {
+      :house_saved(request, account) if account.verdict is :rejected(_) => {
+        serials[request.subscriber] = request.serial
+      }
+      :publisher_saved(subscriber, :resolve(_)) => resolved.add((subscriber, serials[subscriber]))
+      :received(:request(late)) if resolved.has((late.subscriber, late.serial)) =>
+        late_requests += 1
+      :received(:reply(late)) if resolved.has((late.subscriber, late.serial)) => late_replies += 1
+      else => {}
+    }
+  }
+
+  expect late_requests > 0 and late_replies > 0
+}

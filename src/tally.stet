@@ -8,6 +8,9 @@ pub type Tally {
   corrected: Int = 0,
   withdrawn: Int = 0,
   sent: Int = 0,
+  lost: Int = 0,
+  repeated: Int = 0,
+  delayed: Int = 0,
 }
 
 pub fn Tally.new() -> Tally { Tally {} }
@@ -24,6 +27,10 @@ pub fn Tally.count(edit self, event: Event) {
       @rejected += 1
     }
     :sent(_) => @sent += 1
+    :lost(_) => @lost += 1
+    :repeated(_) => @repeated += 1
+    :delayed(_, _) => @delayed += 1
+    :received(_) => {}
   }
 }
 
@@ -32,6 +39,6 @@ pub fn Tally.lines(self) -> List<Text> {
   [
     "changes     {@made} made, {@applied} applied, {@withdrawn} withdrawn, {waiting} waiting",
     "rejections  {@rejected} in all, {@corrected} corrected, {@withdrawn} withdrawn",
-    "messages    {@sent} sent",
+    "messages    {@sent} sent, {@lost} lost, {@repeated} repeated, {@delayed} delayed",
   ]
 }

@@ -19,6 +19,10 @@ pub fn line(scenario: Scenario, now: Duration, event: Event) -> Text {
       },
     )
     :sent(message) => (sender_name(scenario, message), "sends {message_text(message)}")
+    :lost(message) => ("network", "loses {message_text(message)}")
+    :repeated(message) => ("network", "repeats {message_text(message)}")
+    :delayed(message, takes) => ("network", "delays {message_text(message)} by {takes}")
+    :received(message) => (receiver_name(scenario, message), "gets {message_text(message)}")
   }
 
   time = "{now.ms() / 1000}.{(now.ms() % 1000).zero_pad(3)}"
@@ -34,6 +38,13 @@ fn sender_name(scenario: Scenario, message: Message) -> Text {
   match message {
     :request(request) => publisher_name(scenario, request.subscriber)
     :reply(_) => "house"
+  }
+}
+
+fn receiver_name(scenario: Scenario, message: Message) -> Text {
+  match message {
+    :request(_) => "house"
+    :reply(reply) => publisher_name(scenario, reply.subscriber)
   }
 }
 
