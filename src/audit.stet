@@ -21,7 +21,7 @@ pub table Rule | statement: Str {
 
 pub data Violation { rule: Rule, subscriber: Subscriber, detail: Text }
 
-// A publisher has to send a subscriber's next change at least this often.
+// A publisher that's up has to send a subscriber's next change at least this often.
 const longest_silence = 8s
 
 // What the audit knows of one subscriber.
@@ -35,7 +35,11 @@ type Ledger {
   record: Subscription = :not_started,
 }
 
-pub type Audit { scenario: Scenario, ledgers: Map<Subscriber, Ledger> = Map() }
+pub type Audit {
+  scenario: Scenario,
+  ledgers: Map<Subscriber, Ledger> = Map(),
+  restarts: Map<Int, Duration> = Map(),  // When each publisher last came back from a crash.
+}
 
 pub fn Audit.new(scenario: Scenario) -> Audit { Audit { scenario } }
 
@@ -44,8 +48,14 @@ pub fn Audit.watch(edit self, now: Duration, event: Event) {
   match event {
     :publisher_saved(subscriber, update) => @ledger(subscriber).publisher_saved(now, update)
     :house_saved(request, account) => @ledger(request.subscriber).judged(request.entry, account)
-    :sent(:request(request)) => @ledger(request.subscriber).sent(now)
-    :sent(:reply(_)) | :lost(_) | :repeated(_) | :delayed(_, _) | :received(_) => {}
+    :sent(:request(request)) => {
+      up_since = @restarts.get(@scenario.publisher_of(request.subscriber)) else 0s
+      @ledger(request.subscriber).sent(now, up_since)
+    }
+    :restarted(:publisher(number)) => @restarts[number] = now
+    // No other fault excuses anything.
+    :sent(:reply(_)) | :lost(_) | :repeated(_) | :delayed(_, _) | :received(_) | :missed(_) => {}
+    :crashed(_, _) | :restarted(:house) => {}
   }
 }
 
@@ -103,8 +113,8 @@ fn Ledger.publisher_saved(edit self, now: Duration, update: Update) {
   }
 }
 
-fn Ledger.sent(edit self, now: Duration) {
-  silence = now - @silent_since
+fn Ledger.sent(edit self, now: Duration, up_since: Duration) {
+  silence = now - max(@silent_since, up_since)
   if silence > longest_silence and not @is_held and @owed.first() is some(entry) {
     fail @violation(:others_flow, "change #{entry.number} went unsent for {silence}")
   }

@@ -40,6 +40,7 @@ test "simulated runs pass" {
     loss: each(0, 50, 100),
     repeats: 50,
     delays: 50,
+    crashes: each(0, 200),
   }
 
   var audit = Audit(scenario)
@@ -112,4 +113,13 @@ test "it catches a change that's kept waiting when it isn't held" {
   var audit = audited([made(1, start)])
   audit.watch(8s, sending)
   expect audit.watch(16001ms, sending) fails Violation { rule: :others_flow, .. }
+}
+
+test "a publisher's silence counts from its restart" {
+  sending = Event.sent(:request(request(1, start)))
+  var audit = audited([made(1, start)])
+  audit.watch(10s, :restarted(:publisher(1)))
+  audit.watch(18s, sending)
+  audit.watch(30s, :restarted(each(:publisher(2), :house)))
+  expect audit.watch(30s, sending) fails Violation { rule: :others_flow, .. }
 }

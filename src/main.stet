@@ -4,6 +4,7 @@ import io
 import ./agenda { OutOfTime }
 import ./audit { Audit, Rule, Violation }
 import ./events { Event }
+import ./messages { Subscriber }
 import ./scenario { Count, Positive, Scenario }
 import ./simulator
 import ./tally { Tally }
@@ -13,7 +14,7 @@ import ./timeline
 data Options {
   seed: Count = 1,    // the same seed and options give the same run
   trace: Bool,        // print every event
-  follow: Positive?,  // print the events of this one subscriber
+  follow: Positive?,  // print the events that concern this one subscriber
   scenario: Scenario,
 } where (follow else 1) <= scenario.subscribers, "--follow is above --subscribers"
 
@@ -21,7 +22,7 @@ Options is cli.Cli
 
 fn Options.shows(self, event: Event) -> Bool {
   subscriber = @follow else return @trace
-  Int(event.subscriber()) == subscriber
+  event.concerns(@scenario, Subscriber(subscriber))
 }
 
 // Prints the report, and returns whether every rule held.

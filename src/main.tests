@@ -51,7 +51,13 @@ test "--follow prints one subscriber's part of the trace, and neither alters the
     part = run_command("--follow 2").stdout
     expect whole.ends_with("\n\n{report}")
 
-    wanted = whole.lines().filter(line => line.contains(" subscriber 2 "))
+    wanted = whole.lines().filter(line => {
+      // A crash or a restart names no subscriber.
+      line.contains(" subscriber 2 ")
+        or line.contains("       house ") and not line.contains(" subscriber ")
+        or line.contains("       publisher 2 ")
+    })
+
     expect wanted.size > 0 and part == wanted.join("\n") + "\n\n{report}"
     expect run_command("--follow 21").exit_code == 2
   })

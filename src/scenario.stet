@@ -19,6 +19,7 @@ pub data Scenario {
   repeats: Percent = 10,       // the percentage of the rest that arrive twice
   delays: Percent = 10,        // the percentage of arrivals that are delayed
   max_delay: Period = 30s,     // the longest delay
+  crashes: Count = 20,         // how many crashes to plan, about half of them at the house
 }
 
 pub Scenario is cli.Cli

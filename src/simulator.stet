@@ -2,15 +2,20 @@
 // a scenario and a seed decide the whole run.
 import random { Rng }
 import ./agenda { Agenda }
-import ./events { Event, Message }
+import ./events { CrashPoint, Event, Message, Node }
 import ./house { Account }
 import ./messages { Request, Subscriber }
 import ./network
-import ./outbox { Outbox }
+import ./outbox { Outbox, Update }
 import ./people
 import ./publisher { Decision, Timer }
 import ./scenario { Scenario }
 import ./subscription { Subscription, judge }
+
+const longest_downtime = 3s
+
+// The longest that a subscriber or a clerk waits to try again, after a publisher has let them down.
+const longest_retry = 5s
 
 // What the nodes have saved. Their rules can see nothing else.
 pub data Disks {
@@ -18,14 +23,28 @@ pub data Disks {
   accounts: Map<Subscriber, Account> = Map(),
 }
 
+// The machine that a node runs on.
+type Machine {
+  is_up: Bool = true,
+  crashes_so_far: Int = 0,
+  crashes_due: Int = 0,  // A crash waits for the node's next step, which is where it can do harm.
+}
+
 // Something that's due to happen.
-type Happening = call(Subscriber) | clerk_visit(Subscriber) | timer(Timer) | arrival(Message)
+type Happening =
+  | call(Subscriber)
+  | clerk_visit(Subscriber)
+  | timer(Timer, crashes_so_far: Int)
+  | arrival(Message)
+  | crash(Node)
+  | restart(Node)
 
 type Simulator {
   scenario: Scenario,
   rng: Rng,
   agenda: Agenda<Happening> = Agenda(),
   disks: Disks = Disks {},
+  machines: Map<Node, Machine> = Map(),
   beliefs: Map<Subscriber, Subscription> = Map(),  // What each subscriber thinks their record is.
   events: List<Event> = [],                        // Those that haven't been reported yet.
 }
@@ -48,6 +67,16 @@ fn Simulator.plan(edit self) {
     subscriber = Subscriber(@rng.below(@scenario.subscribers) + 1)
     @add_within(@scenario.duration, :call(subscriber))
   }
+
+  for _ in 0..@scenario.crashes {
+    node: Node = if @rng.chance(0.5) {
+      :house
+    } else {
+      :publisher(@rng.below(@scenario.publishers) + 1)
+    }
+
+    @add_within(@scenario.duration, :crash(node))
+  }
 }
 
 fn Simulator.add_within(edit self, longest: Duration, take happening: Happening) {
@@ -58,10 +87,14 @@ fn Simulator.handle(edit self, take happening: Happening) {
   match happening {
     :call(subscriber) => @take_call(subscriber)
     :clerk_visit(subscriber) => @visit(subscriber)
-    :timer(timer) => {
+    :timer(timer, crashes_so_far) => {
+      // A timer doesn't survive a crash.
+      if crashes_so_far != @machine(@node_of(timer.subscriber)).crashes_so_far { return }
       @run_publisher(timer.subscriber, publisher.on_timer(@outbox(timer.subscriber), timer))
     }
     :arrival(message) => @deliver(message)
+    :crash(node) => @machine(node).crashes_due += 1
+    :restart(node) => @restart(node)
   }
 }
 
@@ -74,8 +107,11 @@ fn Simulator.take_call(edit self, subscriber: Subscriber) {
     people.sensible_change(believed, edit @rng)
   }
 
-  @run_publisher(subscriber, publisher.on_change(subscriber, @outbox(subscriber), change))
-  if judge(believed, change) is :valid(record) { @beliefs[subscriber] = record }
+  if not @run_publisher(subscriber, publisher.on_change(subscriber, @outbox(subscriber), change)) {
+    @add_within(longest_retry, :call(subscriber))
+  } else if judge(believed, change) is :valid(record) {
+    @beliefs[subscriber] = record
+  }
 }
 
 // A clerk comes to the publisher to look at a held change.
@@ -84,7 +120,10 @@ fn Simulator.visit(edit self, subscriber: Subscriber) {
   reason = outbox.hold else return
   (serial, rejected) = (outbox.serial, copy outbox.queue[0].change)
   decision = Decision { serial, resolution: people.clerks_resolution(rejected, reason, edit @rng) }
-  @run_publisher(subscriber, publisher.on_decision(subscriber, @outbox(subscriber), decision))
+  effects = publisher.on_decision(subscriber, @outbox(subscriber), decision)
+  if not @run_publisher(subscriber, effects) {
+    @add_within(longest_retry, :clerk_visit(subscriber))
+  }
 }
 
 fn Simulator.outbox(edit self, subscriber: Subscriber) -> edit Outbox {
@@ -93,32 +132,94 @@ fn Simulator.outbox(edit self, subscriber: Subscriber) -> edit Outbox {
     .get_or_insert(subscriber, Outbox())
 }
 
-fn Simulator.run_publisher(edit self, subscriber: Subscriber, effects: [publisher.Effect]) {
-  for effect in effects {
+fn Simulator.machine(edit self, node: Node) -> edit Machine {
+  @machines.get_or_insert(node, Machine {})
+}
+
+fn Simulator.node_of(self, subscriber: Subscriber) -> Node {
+  :publisher(@scenario.publisher_of(subscriber))
+}
+
+// Carries out a step's effects, as far as the publisher gets. Returns whether it saved anything.
+fn Simulator.run_publisher(
+  edit self,
+  subscriber: Subscriber,
+  effects: [publisher.Effect],
+) -> ignorable Bool {
+  node = @node_of(subscriber)
+  if not @machine(node).is_up { return false }
+  crash_after = @choose_crash(node, effects.size)
+  var has_saved = false
+  for effect in effects[..crash_after else effects.size] {
     match effect {
       :save(update) => {
-        @outbox(subscriber).apply(update)
-        @events.push(:publisher_saved(subscriber, update))
-        if update is :hold(_) and not @scenario.no_clerk {
-          @add_within(@scenario.clerk_time, :clerk_visit(subscriber))
-        }
+        @save_outbox(subscriber, update)
+        has_saved = true
       }
       :send(request) => @send(:request(request))
-      :set_timer(timer) => @agenda.add(timer.wait, :timer(timer))
+      :set_timer(timer) => @agenda.add(timer.wait, :timer(timer, @machine(node).crashes_so_far))
     }
+  }
+
+  if crash_after is some(done) { @crash(node, crash_point(done, effects.size, has_saved)) }
+  has_saved
+}
+
+fn Simulator.save_outbox(edit self, subscriber: Subscriber, update: Update) {
+  @outbox(subscriber).apply(update)
+  @events.push(:publisher_saved(subscriber, update))
+  if update is :hold(_) and not @scenario.no_clerk {
+    @add_within(@scenario.clerk_time, :clerk_visit(subscriber))
   }
 }
 
 fn Simulator.run_house(edit self, request: Request) {
   effects = house.receive(@disks.accounts.get_or_insert(request.subscriber, Account {}), request)
-  for effect in effects {
+  crash_after = @choose_crash(:house, effects.size)
+  var has_saved = false
+  for effect in effects[..crash_after else effects.size] {
     match effect {
       :save(account) => {
         @disks.accounts[request.subscriber] = account
         @events.push(:house_saved(request, account))
+        has_saved = true
       }
       :send(reply) => @send(:reply(reply))
     }
+  }
+
+  if crash_after is some(done) { @crash(:house, crash_point(done, effects.size, has_saved)) }
+}
+
+// If the node is to crash in this step, returns how many of its effects happen first.
+fn Simulator.choose_crash(edit self, node: Node, effect_count: Size) -> Int? {
+  edit machine = @machine(node)
+  if machine.crashes_due == 0 or effect_count == 0 { return none }
+  machine.crashes_due -= 1
+  @rng.between(0, effect_count)
+}
+
+fn crash_point(done: Int, effect_count: Size, has_saved: Bool) -> CrashPoint {
+  if done == 0 { return :before_acting }
+  if done == effect_count { return :after_acting }
+  if has_saved { :after_saving } else { :after_sending }
+}
+
+fn Simulator.crash(edit self, node: Node, point: CrashPoint) {
+  edit machine = @machine(node)
+  machine.is_up = false
+  machine.crashes_so_far += 1
+  @events.push(:crashed(node, point))
+  @add_within(longest_downtime, :restart(node))
+}
+
+// The house has nothing to do when it comes back, since the publishers will resend.
+fn Simulator.restart(edit self, node: Node) {
+  @machine(node).is_up = true
+  @events.push(:restarted(node))
+  :publisher(number) = node else return
+  for subscriber in @disks.outboxes[number].keys() {
+    @run_publisher(subscriber, publisher.on_restart(subscriber, @outbox(subscriber)))
   }
 }
 
@@ -134,6 +235,11 @@ fn Simulator.send(edit self, take message: Message) {
 }
 
 fn Simulator.deliver(edit self, message: Message) {
+  if not @machine(message.receiver(@scenario)).is_up {
+    @events.push(:missed(message))
+    return
+  }
+
   @events.push(:received(message))
   match message {
     :request(request) => @run_house(request)

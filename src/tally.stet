@@ -11,6 +11,10 @@ pub type Tally {
   lost: Int = 0,
   repeated: Int = 0,
   delayed: Int = 0,
+  missed: Int = 0,
+  publisher_crashes: Int = 0,
+  house_crashes: Int = 0,
+  crashes_before_reply: Int = 0,
 }
 
 pub fn Tally.new() -> Tally { Tally {} }
@@ -30,7 +34,13 @@ pub fn Tally.count(edit self, event: Event) {
     :lost(_) => @lost += 1
     :repeated(_) => @repeated += 1
     :delayed(_, _) => @delayed += 1
-    :received(_) => {}
+    :missed(_) => @missed += 1
+    :crashed(:publisher(_), _) => @publisher_crashes += 1
+    :crashed(:house, point) => {
+      @house_crashes += 1
+      if point is :after_saving { @crashes_before_reply += 1 }
+    }
+    :received(_) | :restarted(_) => {}
   }
 }
 
@@ -39,6 +49,7 @@ pub fn Tally.lines(self) -> List<Text> {
   [
     "changes     {@made} made, {@applied} applied, {@withdrawn} withdrawn, {waiting} waiting",
     "rejections  {@rejected} in all, {@corrected} corrected, {@withdrawn} withdrawn",
-    "messages    {@sent} sent, {@lost} lost, {@repeated} repeated, {@delayed} delayed",
+    "messages    {@sent} sent, {@lost} lost, {@repeated} repeated, {@delayed} delayed, {@missed} found their node down",
+    "crashes     {@publisher_crashes} at publishers, {@house_crashes} at the house ({@crashes_before_reply} between saving and replying)",
   ]
 }

@@ -1,50 +1,54 @@
 // Puts a run's events into words, for --trace.
-import ./events { Event, Message }
-import ./messages { Entry, Subscriber, Verdict }
+import ./events { Event, Message, Node }
+import ./messages { Entry, Verdict }
 import ./outbox { Update }
 import ./scenario { Scenario }
 import ./subscription { Change, Subscription }
 
 pub fn line(scenario: Scenario, now: Duration, event: Event) -> Text {
-  (actor, action) = match event {
-    :publisher_saved(subscriber, update) => {
-      actor = if update is :resolve(_) { "clerk" } else { publisher_name(scenario, subscriber) }
-      (actor, update_text(update))
-    }
-    :house_saved(request, account) => (
-      "house",
-      match account.verdict {
-        :applied => "applies {entry_text(request.entry)}: now {record_text(account.record)}"
-        :rejected(reason) => "rejects {entry_text(request.entry)}: {reason.description}"
-      },
-    )
-    :sent(message) => (sender_name(scenario, message), "sends {message_text(message)}")
-    :lost(message) => ("network", "loses {message_text(message)}")
-    :repeated(message) => ("network", "repeats {message_text(message)}")
-    :delayed(message, takes) => ("network", "delays {message_text(message)} by {takes}")
-    :received(message) => (receiver_name(scenario, message), "gets {message_text(message)}")
-  }
-
   time = "{now.ms() / 1000}.{(now.ms() % 1000).zero_pad(3)}"
-  about = "subscriber {Int(event.subscriber())}"
-  "{time.pad_start(8)}  {about.pad_end(14)}  {actor.pad_end(11)}  {action}"
+  about = if event.subscriber() is some(subscriber) { "subscriber {Int(subscriber)}" } else { "" }
+  "{time.pad_start(8)}  {about.pad_end(14)}  {actor(scenario, event).pad_end(11)}  {action(event)}"
 }
 
-fn publisher_name(scenario: Scenario, subscriber: Subscriber) -> Text {
-  "publisher {scenario.publisher_of(subscriber)}"
-}
-
-fn sender_name(scenario: Scenario, message: Message) -> Text {
-  match message {
-    :request(request) => publisher_name(scenario, request.subscriber)
-    :reply(_) => "house"
+fn actor(scenario: Scenario, event: Event) -> Text {
+  match event {
+    :publisher_saved(_, :resolve(_)) => "clerk"
+    :publisher_saved(subscriber, _) => node_text(:publisher(scenario.publisher_of(subscriber)))
+    :house_saved(_, _) => node_text(:house)
+    :sent(message) => node_text(message.sender(scenario))
+    :lost(_) | :repeated(_) | :delayed(_, _) => "network"
+    :received(message) | :missed(message) => node_text(message.receiver(scenario))
+    :crashed(node, _) | :restarted(node) => node_text(node)
   }
 }
 
-fn receiver_name(scenario: Scenario, message: Message) -> Text {
-  match message {
-    :request(_) => "house"
-    :reply(reply) => publisher_name(scenario, reply.subscriber)
+fn action(event: Event) -> Text {
+  match event {
+    :publisher_saved(_, update) => update_text(update)
+    :house_saved(request, account) => match account.verdict {
+      :applied => "applies {entry_text(request.entry)}: now {record_text(account.record)}"
+      :rejected(reason) => "rejects {entry_text(request.entry)}: {reason.description}"
+    }
+    :sent(message) => "sends {message_text(message)}"
+    :lost(message) => "loses {message_text(message)}"
+    :repeated(message) => "repeats {message_text(message)}"
+    :delayed(message, takes) => "delays {message_text(message)} by {takes}"
+    :received(message) => "gets {message_text(message)}"
+    :missed(message) => "is down, and misses {message_text(message)}"
+    :crashed(_, :before_acting) => "CRASHES before it can act"
+    :crashed(:house, :after_saving) => "CRASHES after saving, before it can reply"
+    :crashed(:publisher(_), :after_saving) => "CRASHES after saving, before it can send"
+    :crashed(_, :after_sending) => "CRASHES after sending, before it can set a timer"
+    :crashed(_, :after_acting) => "CRASHES"
+    :restarted(_) => "restarts with what it saved"
+  }
+}
+
+fn node_text(node: Node) -> Text {
+  match node {
+    :house => "house"
+    :publisher(number) => "publisher {number}"
   }
 }
 

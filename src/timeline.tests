@@ -1,5 +1,5 @@
 import ./house { Account }
-import ./messages { Reply, Request }
+import ./messages { Reply, Request, Subscriber }
 
 const ann = Subscriber(5)
 const entry = Entry { number: 2, change: :move("2 Oak St") }
@@ -15,6 +15,8 @@ test "a line says when, about whom, who and what" {
   expect shown(:sent(:request(request))).ends_with("publisher 2  sends request 3 (change #2)")
   expect shown(:sent(:reply(Reply { subscriber: ann, serial: 3, verdict: :applied })))
     .ends_with("house        sends reply 3 (applied)")
+  expect shown(:crashed(:house, :after_saving))
+    == "  61.005                  house        CRASHES after saving, before it can reply"
 }
 
 test "a verdict comes with the new record, or the reason" {
