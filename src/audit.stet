@@ -55,7 +55,7 @@ pub fn Audit.watch(edit self, now: Duration, event: Event) {
     :restarted(:publisher(number)) => @restarts[number] = now
     // No other fault excuses anything.
     :sent(:reply(_)) | :lost(_) | :repeated(_) | :delayed(_, _) | :received(_) | :missed(_) => {}
-    :crashed(_, _) | :restarted(:house) => {}
+    :save_dropped(_, _) | :crashed(_, _) | :restarted(:house) => {}
   }
 }
 

@@ -123,3 +123,18 @@ test "a publisher's silence counts from its restart" {
   audit.watch(30s, :restarted(each(:publisher(2), :house)))
   expect audit.watch(30s, sending) fails Violation { rule: :others_flow, .. }
 }
+
+test "a run with lying disks ends, and the audit catches its lost and repeated changes" {
+  scenario = Scenario { dropped_saves: 2 }
+  var broken = Set<Rule>()
+  for seed in 0..50 {
+    var audit = Audit(scenario)
+    audit.finish(
+      simulator.run(scenario, seed, (now, event) => audit.watch(now, event))
+    ) catch Violation(violation) {
+      broken.add(violation.rule)
+    }
+  }
+
+  expect broken.has(:none_lost) and broken.has(:only_once)
+}

@@ -14,6 +14,7 @@ pub type Message = request(Request) | reply(Reply)
 pub type Event =
   | publisher_saved(Subscriber, Update)
   | house_saved(Request, Account)
+  | save_dropped(Node, Subscriber)  // The disk lied about the save that was just reported.
   | sent(Message)
   | lost(Message)
   | repeated(Message)
@@ -41,7 +42,7 @@ pub fn Message.receiver(self, scenario: Scenario) -> Node {
 // Returns none if the event is about a whole node.
 pub fn Event.subscriber(self) -> Subscriber? {
   match self {
-    :publisher_saved(subscriber, _) => subscriber
+    :publisher_saved(subscriber, _) | :save_dropped(_, subscriber) => subscriber
     :house_saved(request, _) => request.subscriber
     :sent(message) | :received(message) | :missed(message) => message.subscriber()
     :lost(message) | :repeated(message) | :delayed(message, _) => message.subscriber()

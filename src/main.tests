@@ -62,3 +62,11 @@ test "--follow prints one subscriber's part of the trace, and neither alters the
     expect run_command("--follow 21").exit_code == 2
   })
 }
+
+test "a broken rule is named, and the exit code is 1" with scenarios {
+  with_tool(() => {
+    result = run_command("--dropped-saves 100")
+    expect result.exit_code == 1 and not result.stdout.contains("\nok ")
+    expect result.stdout.contains("\nBROKEN  no change is lost\n        seed 1, subscriber ")
+  })
+}

@@ -20,6 +20,7 @@ pub data Scenario {
   delays: Percent = 10,        // the percentage of arrivals that are delayed
   max_delay: Period = 30s,     // the longest delay
   crashes: Count = 20,         // how many crashes to plan, about half of them at the house
+  dropped_saves: Percent = 0,  // the percentage of saves that disks only pretend to make
 }
 
 pub Scenario is cli.Cli

@@ -17,6 +17,10 @@ const longest_downtime = 3s
 // The longest that a subscriber or a clerk waits to try again, after a publisher has let them down.
 const longest_retry = 5s
 
+// Once the faults are over, sound nodes never resend for this long with nothing to show for it. So
+// the simulator then lets their timers lapse, and the audit finds what was left undone.
+const patience = 1m
+
 // What the nodes have saved. Their rules can see nothing else.
 pub data Disks {
   outboxes: Map<Int, Map<Subscriber, Outbox>> = Map(),  // By publisher.
@@ -45,6 +49,7 @@ type Simulator {
   agenda: Agenda<Happening> = Agenda(),
   disks: Disks = Disks {},
   machines: Map<Node, Machine> = Map(),
+  last_progress: Duration = 0s,                    // When a node last saved or restarted.
   beliefs: Map<Subscriber, Subscription> = Map(),  // What each subscriber thinks their record is.
   events: List<Event> = [],                        // Those that haven't been reported yet.
 }
@@ -87,11 +92,7 @@ fn Simulator.handle(edit self, take happening: Happening) {
   match happening {
     :call(subscriber) => @take_call(subscriber)
     :clerk_visit(subscriber) => @visit(subscriber)
-    :timer(timer, crashes_so_far) => {
-      // A timer doesn't survive a crash.
-      if crashes_so_far != @machine(@node_of(timer.subscriber)).crashes_so_far { return }
-      @run_publisher(timer.subscriber, publisher.on_timer(@outbox(timer.subscriber), timer))
-    }
+    :timer(timer, crashes_so_far) => @fire(timer, crashes_so_far)
     :arrival(message) => @deliver(message)
     :crash(node) => @machine(node).crashes_due += 1
     :restart(node) => @restart(node)
@@ -124,6 +125,13 @@ fn Simulator.visit(edit self, subscriber: Subscriber) {
   if not @run_publisher(subscriber, effects) {
     @add_within(longest_retry, :clerk_visit(subscriber))
   }
+}
+
+fn Simulator.fire(edit self, timer: Timer, crashes_so_far: Int) {
+  // A timer doesn't survive a crash.
+  if crashes_so_far != @machine(@node_of(timer.subscriber)).crashes_so_far { return }
+  if @agenda.now > max(@scenario.duration, @last_progress) + patience { return }
+  @run_publisher(timer.subscriber, publisher.on_timer(@outbox(timer.subscriber), timer))
 }
 
 fn Simulator.outbox(edit self, subscriber: Subscriber) -> edit Outbox {
@@ -166,8 +174,8 @@ fn Simulator.run_publisher(
 }
 
 fn Simulator.save_outbox(edit self, subscriber: Subscriber, update: Update) {
-  @outbox(subscriber).apply(update)
   @events.push(:publisher_saved(subscriber, update))
+  if @disk_keeps_save(@node_of(subscriber), subscriber) { @outbox(subscriber).apply(update) }
   if update is :hold(_) and not @scenario.no_clerk {
     @add_within(@scenario.clerk_time, :clerk_visit(subscriber))
   }
@@ -180,8 +188,11 @@ fn Simulator.run_house(edit self, request: Request) {
   for effect in effects[..crash_after else effects.size] {
     match effect {
       :save(account) => {
-        @disks.accounts[request.subscriber] = account
         @events.push(:house_saved(request, account))
+        if @disk_keeps_save(:house, request.subscriber) {
+          @disks.accounts[request.subscriber] = account
+        }
+
         has_saved = true
       }
       :send(reply) => @send(:reply(reply))
@@ -189,6 +200,16 @@ fn Simulator.run_house(edit self, request: Request) {
   }
 
   if crash_after is some(done) { @crash(:house, crash_point(done, effects.size, has_saved)) }
+}
+
+// The protocol depends on honest disks. A dishonest one is here to show that the audit can fail.
+fn Simulator.disk_keeps_save(edit self, node: Node, subscriber: Subscriber) -> Bool {
+  @last_progress = @agenda.now
+  is_dropped = @scenario.dropped_saves > 0
+    and @scenario.has_faults_at(@agenda.now)
+    and @rng.below(100) < @scenario.dropped_saves
+  if is_dropped { @events.push(:save_dropped(node, subscriber)) }
+  not is_dropped
 }
 
 // If the node is to crash in this step, returns how many of its effects happen first.
@@ -216,6 +237,7 @@ fn Simulator.crash(edit self, node: Node, point: CrashPoint) {
 // The house has nothing to do when it comes back, since the publishers will resend.
 fn Simulator.restart(edit self, node: Node) {
   @machine(node).is_up = true
+  @last_progress = @agenda.now
   @events.push(:restarted(node))
   :publisher(number) = node else return
   for subscriber in @disks.outboxes[number].keys() {

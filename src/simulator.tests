@@ -87,7 +87,7 @@ test "a node does nothing between its crash and its restart" {
       :sent(message) => expect not down.has(message.sender(scenario))
       :received(message) => expect not down.has(message.receiver(scenario))
       :missed(message) => expect down.has(message.receiver(scenario))
-      :lost(_) | :repeated(_) | :delayed(_, _) => {}
+      :save_dropped(_, _) | :lost(_) | :repeated(_) | :delayed(_, _) => {}
     }
   }
 
@@ -104,4 +104,10 @@ test "a timer from before a crash doesn't fire after the restart" {
   simulator.events.clear()
   simulator.handle(timer)
   expect timer is :timer(_, _) and simulator.events.is_empty()
+}
+
+test "a run ends even if a publisher would resend for ever" {
+  // The house forgets a request that it acknowledged, and so ignores the next one.
+  outboxes = outboxes_after(Scenario { dropped_saves: 20, loss: 0 }, 1)
+  expect outboxes.any(outbox => outbox.awaits(outbox.serial))
 }

@@ -40,7 +40,7 @@ pub fn Tally.count(edit self, event: Event) {
       @house_crashes += 1
       if point is :after_saving { @crashes_before_reply += 1 }
     }
-    :received(_) | :restarted(_) => {}
+    :save_dropped(_, _) | :received(_) | :restarted(_) => {}
   }
 }
 

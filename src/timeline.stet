@@ -19,7 +19,7 @@ fn actor(scenario: Scenario, event: Event) -> Text {
     :sent(message) => node_text(message.sender(scenario))
     :lost(_) | :repeated(_) | :delayed(_, _) => "network"
     :received(message) | :missed(message) => node_text(message.receiver(scenario))
-    :crashed(node, _) | :restarted(node) => node_text(node)
+    :save_dropped(node, _) | :crashed(node, _) | :restarted(node) => node_text(node)
   }
 }
 
@@ -30,6 +30,7 @@ fn action(event: Event) -> Text {
       :applied => "applies {entry_text(request.entry)}: now {record_text(account.record)}"
       :rejected(reason) => "rejects {entry_text(request.entry)}: {reason.description}"
     }
+    :save_dropped(_, _) => "has that save DROPPED by its disk"
     :sent(message) => "sends {message_text(message)}"
     :lost(message) => "loses {message_text(message)}"
     :repeated(message) => "repeats {message_text(message)}"
