@@ -12,11 +12,15 @@ import ./timeline
 
 // Simulates publishers that relay subscription changes to a fulfillment house, and audits the run.
 data Options {
-  seed: Count = 1,    // the same seed and options give the same run
-  trace: Bool,        // print every event
-  follow: Positive?,  // print the events that concern this one subscriber
+  seed: Count = 1,     // the same seed and options give the same run
+  runs: Positive = 1,  // how many runs to make, with one seed after another
+  trace: Bool,         // print every event
+  follow: Positive?,   // print the events that concern this one subscriber
   scenario: Scenario,
-} where (follow else 1) <= scenario.subscribers, "--follow is above --subscribers"
+}
+  where (follow else 1) <= scenario.subscribers, "--follow is above --subscribers",
+    runs == 1 or (not trace and follow is none), "--trace and --follow are for a single run",
+    runs - 1 <= Int.max_value() - seed, "--runs goes past the last seed"
 
 Options is cli.Cli
 
@@ -25,18 +29,25 @@ fn Options.shows(self, event: Event) -> Bool {
   event.concerns(@scenario, Subscriber(subscriber))
 }
 
-// Prints the report, and returns whether every rule held.
+// Stops at the first run that breaks a rule. Prints the report, and returns whether every rule
+// held.
 fn simulate_and_report(options: Options) -> Bool {
-  var tally = Tally()
-  violation = audited_run(options, options.seed, edit tally)
+  var tally = Tally(), seed: Int = options.seed
+  var violation = audited_run(options, seed, edit tally)
+  while violation is none and seed - options.seed < options.runs - 1 {
+    seed += 1
+    violation = audited_run(options, seed, edit tally)
+  }
 
   if options.trace or options.follow is not none { Console.print("") }
-  Console.print("seed        {options.seed}")
+  Console.print(
+    if seed == options.seed { "seed        {seed}" } else { "seeds       {options.seed} to {seed}" }
+  )
   for line in tally.lines() { Console.print(line) }
   Console.print("")
   if violation is some(Violation { rule, subscriber, detail }) {
     Console.print("BROKEN  {rule.statement}")
-    Console.print("        seed {options.seed}, subscriber {Int(subscriber)}: {detail}")
+    Console.print("        seed {seed}, subscriber {Int(subscriber)}: {detail}")
     return false
   }
 
@@ -48,6 +59,7 @@ fn simulate_and_report(options: Options) -> Bool {
 fn audited_run(options: Options, seed: Int, edit tally: Tally) -> Violation? {
   scenario = options.scenario
   var audit = Audit(scenario)
+  tally.begin_run()
   {
     disks = simulator.run(scenario, seed, (now, event) => {
       if options.shows(event) { Console.print(timeline.line(scenario, now, event)) }

@@ -25,6 +25,7 @@ test "a number that's out of range is refused" with scenarios {
   (option, value, problem) = each(
     ("--publishers", "0", "has to be at least 1"),
     ("--subscribers", "0", "has to be at least 1"),
+    ("--runs", "0", "has to be at least 1"),
     ("--changes", "-1", "can't be negative"),
     ("--mistakes", "101", "has to be from 0 to 100"),
     ("--duration", "-1s", "has to be a length of time"),
@@ -68,5 +69,29 @@ test "a broken rule is named, and the exit code is 1" with scenarios {
     result = run_command("--dropped-saves 100")
     expect result.exit_code == 1 and not result.stdout.contains("\nok ")
     expect result.stdout.contains("\nBROKEN  no change is lost\n        seed 1, subscriber ")
+  })
+}
+
+test "--runs adds up several seeds" with scenarios {
+  with_tool(() => {
+    result = run_command("--seed 5 --runs 3 --changes 10 --mistakes 0")
+    expect result.stdout.starts_with("seeds       5 to 7\nchanges     30 made, 30 applied,")
+    expect result.exit_code == 0 and result.stdout.ends_with(every_rule_held)
+
+    expect run_command("--seed {Int.max_value() - 1} --runs 2").exit_code == 0
+    expect run_command("--seed {Int.max_value()} --runs 2").exit_code == 2
+    expect run_command("--runs 2 --trace").exit_code == 2
+  })
+}
+
+test "--runs stops at a broken run, whose seed alone breaks it in the same way" with scenarios {
+  with_tool(() => {
+    options = "--changes 5 --dropped-saves 1"
+    search = run_command("{options} --runs 1000")
+    seed =
+      search.stdout.lines()[0].strip_prefix("seeds       1 to ") else panic("one run was enough")
+    repeat = run_command("{options} --seed {seed}")
+    expect search.exit_code == 1 and repeat.exit_code == 1
+    expect search.stdout.lines().last_items(2) == repeat.stdout.lines().last_items(2)
   })
 }

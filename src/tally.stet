@@ -1,5 +1,6 @@
 // Counts what happened, so that a reader can see how hard the rules were tried.
 import ./events { Event }
+import ./messages { Subscriber }
 
 pub type Tally {
   made: Int = 0,
@@ -7,6 +8,8 @@ pub type Tally {
   rejected: Int = 0,
   corrected: Int = 0,
   withdrawn: Int = 0,
+  held: Set<Subscriber> = Set(),  // Those who are waiting for a clerk in the current run.
+  applied_during_holds: Int = 0,
   sent: Int = 0,
   lost: Int = 0,
   repeated: Int = 0,
@@ -19,16 +22,22 @@ pub type Tally {
 
 pub fn Tally.new() -> Tally { Tally {} }
 
+pub fn Tally.begin_run(edit self) { @held.clear() }
+
 pub fn Tally.count(edit self, event: Event) {
   match event {
     :publisher_saved(_, :add(_)) => @made += 1
-    :publisher_saved(_, :resolve(:correct(_))) => @corrected += 1
-    :publisher_saved(_, :resolve(:withdraw)) => @withdrawn += 1
+    :publisher_saved(subscriber, :resolve(resolution)) => {
+      if resolution is :withdraw { @withdrawn += 1 } else { @corrected += 1 }
+      @held.swap_remove(subscriber)
+    }
     :publisher_saved(_, :acknowledge | :hold(_)) => {}
-    :house_saved(_, account) => if account.verdict is :applied {
+    :house_saved(request, account) => if account.verdict is :applied {
       @applied += 1
+      if not @held.is_empty() { @applied_during_holds += 1 }
     } else {
       @rejected += 1
+      @held.add(request.subscriber)
     }
     :sent(_) => @sent += 1
     :lost(_) => @lost += 1
@@ -49,7 +58,10 @@ pub fn Tally.lines(self) -> List<Text> {
   [
     "changes     {@made} made, {@applied} applied, {@withdrawn} withdrawn, {waiting} waiting",
     "rejections  {@rejected} in all, {@corrected} corrected, {@withdrawn} withdrawn",
-    "messages    {@sent} sent, {@lost} lost, {@repeated} repeated, {@delayed} delayed, {@missed} found their node down",
-    "crashes     {@publisher_crashes} at publishers, {@house_crashes} at the house ({@crashes_before_reply} between saving and replying)",
+    "flow        {@applied_during_holds} applied while another subscriber was held",
+    "messages    {@sent} sent, {@lost} lost, {@repeated} repeated, {@delayed} delayed, "
+      + "{@missed} found their node down",
+    "crashes     {@publisher_crashes} at publishers, {@house_crashes} at the house "
+      + "({@crashes_before_reply} between saving and replying)",
   ]
 }
