@@ -19,7 +19,7 @@ pub data Scenario {
   repeats: Percent = 10,       // the percentage of the rest that arrive twice
   delays: Percent = 10,        // the percentage of arrivals that are delayed
   max_delay: Period = 30s,     // the longest delay
-  crashes: Count = 20,         // how many crashes to plan, about half of them at the house
+  crashes: Count = 20,         // the most crashes, about half of them at the house
   dropped_saves: Percent = 0,  // the percentage of saves that disks only pretend to make
 }
 

@@ -31,7 +31,9 @@ pub data Disks {
 type Machine {
   is_up: Bool = true,
   crashes_so_far: Int = 0,
-  crashes_due: Int = 0,  // A crash waits for the node's next step, which is where it can do harm.
+  // A crash waits for the node's next step, which is where it can do harm. Crashes that come due
+  // meanwhile merge with it, or a backlog of them would keep the node down long after the duration.
+  is_crash_due: Bool = false,
 }
 
 // Something that's due to happen.
@@ -94,7 +96,7 @@ fn Simulator.handle(edit self, take happening: Happening) {
     :clerk_visit(subscriber) => @visit(subscriber)
     :timer(timer, crashes_so_far) => @fire(timer, crashes_so_far)
     :arrival(message) => @deliver(message)
-    :crash(node) => @machine(node).crashes_due += 1
+    :crash(node) => @machine(node).is_crash_due = true
     :restart(node) => @restart(node)
   }
 }
@@ -215,8 +217,8 @@ fn Simulator.disk_keeps_save(edit self, node: Node, subscriber: Subscriber) -> B
 // If the node is to crash in this step, returns how many of its effects happen first.
 fn Simulator.choose_crash(edit self, node: Node, effect_count: Size) -> Int? {
   edit machine = @machine(node)
-  if machine.crashes_due == 0 or effect_count == 0 { return none }
-  machine.crashes_due -= 1
+  if not machine.is_crash_due or effect_count == 0 { return none }
+  machine.is_crash_due = false
   @rng.between(0, effect_count)
 }
 

@@ -111,3 +111,10 @@ test "a run ends even if a publisher would resend for ever" {
   outboxes = outboxes_after(Scenario { dropped_saves: 20, loss: 0 }, 1)
   expect outboxes.any(outbox => outbox.awaits(outbox.serial))
 }
+
+test "however many crashes are planned, a node has at most one after the duration" {
+  scenario = Scenario { crashes: 10_000 }
+  late = events_of(scenario, 1)
+    .filter(((at, event)) => at > scenario.duration and event is :crashed(_, _))
+  expect late.size <= scenario.publishers + 1
+}
