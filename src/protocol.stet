@@ -55,6 +55,10 @@ pub fn Protocol.take_step(edit self, step: Step, crash: Crash) {
   // What has taken effect is never undone, so a clerk can't replace or withdraw it.
   claim (old @state.applied).is_prefix_of(@state.applied)
 
+  // `made` is just what the subscriber and the clerk asked for. The nodes can't alter it.
+  claim @state.made
+    == if crash is :before_effects { old @state.made } else { made_after(old @state, step) }
+
   edit state = @state
   match step {
     :make(change) => {
@@ -139,6 +143,21 @@ fn State.house_does(edit self, request: Request, effect: house.Effect) {
       @account = account
       if account.verdict is :applied { @applied.push(request.entry.change) }
     }
+  }
+}
+
+// A new change goes last. A clerk's decision about the held change replaces or removes it.
+spec fn made_after(state: State, step: Step) -> [Change] {
+  match step {
+    :make(change) => state.made + [change]
+    :decide(decision)
+        if state.outbox.hold is not none and decision.serial == state.outbox.serial => {
+      match decision.resolution {
+        :correct(change) => state.made.with_item_at(state.applied.size, change)
+        :withdraw => state.made.without(state.applied.size)
+      }
+    }
+    else => state.made
   }
 }
 
