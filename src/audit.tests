@@ -1,6 +1,7 @@
 // An audit that passes everything would show nothing, so most of these give it a run that's wrong.
 import ./messages { Request }
 import ./outbox { Outbox }
+import ./scenario { Percent }
 
 const ann = Subscriber(1)
 const start = Change.start("1 Elm St")
@@ -137,4 +138,38 @@ test "a run with lying disks ends, and the audit catches its lost and repeated c
   }
 
   expect broken.has(:none_lost) and broken.has(:only_once)
+}
+
+type Few = Int where 1 <= it <= 6
+
+test "any scenario with honest disks passes, and saves every change that it was asked for" (
+  seed: Int,
+  nodes: (Few, Few),
+  counts: (u8, u8),
+  seconds: (u8, u8, u8),
+  rates: (Percent, Percent, Percent, Percent),
+  no_clerk: Bool,
+) {
+  (publishers, subscribers) = nodes
+  (changes, crashes) = counts
+  (mistakes, loss, repeats, delays) = rates
+  scenario = Scenario {
+    publishers,
+    subscribers,
+    changes,
+    crashes,
+    mistakes,
+    loss,
+    repeats,
+    delays,
+    no_clerk,
+    duration: Int(seconds.0) * 1s,
+    clerk_time: Int(seconds.1) * 1s,
+    max_delay: Int(seconds.2) * 1s,
+  }
+
+  var audit = Audit(scenario)
+  disks = simulator.run(scenario, seed, (now, event) => audit.watch(now, event))
+  audit.finish(disks)
+  expect audit.ledgers.values().sum(ledger => ledger.made) == changes
 }
