@@ -22,3 +22,26 @@ SPEC.md leaves these open. Each has the answer that the program gives today.
    the clerk replaced or withdrew never takes effect.
 6. **Somebody else's rejected change never holds up mine.**
 7. **A run can be repeated.** The same options give the same run, event for event.
+
+## Other rules
+- Subscribers and publishers are numbered from 1, and subscribers are dealt out to the publishers in
+  turn.
+- Changes and faults fall within `--duration`. The run then goes on, with a sound network and honest
+  disks, until nothing is left to happen.
+- A message takes 5 to 50 ms, plus its delay if it has one. One that reaches a node that's down is
+  gone.
+- A crash waits for its node's next step that does anything, so a node's last crash may come after
+  the duration, or never. Crashes that come due together merge, so `--crashes` is an upper limit.
+- A crashed node is down for up to 3 s, and loses its timers. A publisher that restarts resends at
+  once.
+- A clerk works at the publisher, and sees only the rejected change and the reason. A clerk may
+  withdraw a change that could be corrected, and a correction may be rejected in its turn.
+- A subscriber doesn't hear of a clerk's decision, so one mistake can lead to further rejections.
+- Changes "keep flowing" if a publisher that's up sends each subscriber's next change at least every
+  8 s, unless it's held, and only held outboxes have anything left at the end.
+- Changes may be left waiting at the end only with `--no-clerk`.
+- The audit stops at the first broken rule, and `--runs` stops at that seed. The counts cover
+  everything up to there.
+- After the duration, a minute with no save or restart ends the resending, so that a broken run
+  ends too.
+- A run that would pass 30,000 simulated years is refused, with exit code 2.

@@ -95,3 +95,28 @@ test "--runs stops at a broken run, whose seed alone breaks it in the same way" 
     expect search.stdout.lines().last_items(2) == repeat.stdout.lines().last_items(2)
   })
 }
+
+// If a change to the simulator alters these runs, update README.md too.
+test "README.md's examples" with scenarios {
+  report = """
+    seed        1
+    changes     200 made, 192 applied, 8 withdrawn, 0 waiting
+    rejections  26 in all, 18 corrected, 8 withdrawn
+    flow        143 applied while another subscriber was held
+    messages    741 sent, 143 lost, 59 repeated, 64 delayed, 37 found their node down
+    crashes     14 at publishers, 6 at the house (1 between saving and replying)
+
+
+    """
+  with_tool(() => {
+    expect run_command("") == CommandResult { stdout: report + every_rule_held }
+
+    story = run_command(
+      "--seed 3810 --subscribers 1 --changes 2 --duration 3s --crashes 1 --mistakes 40 --trace"
+    ).stdout.lines()
+    expect story[8].ends_with(`clerk        corrects the held change to (start at "606 Ash St")`)
+    expect story[12]
+      == "   3.239                  house        CRASHES after saving, before it can reply"
+    expect story.count(line => line.contains("applies change #1")) == 1
+  })
+}
