@@ -1,10 +1,12 @@
 // Checks a run against the rules in NOTES.md, event by event.
 //
-// It keeps books of its own, and on purpose calls none of the nodes' rules and ignores their
-// serials. Otherwise one slip could be in both the nodes and their audit.
+// It keeps books of its own, and on purpose calls none of the nodes' rules and never works out
+// a serial. Otherwise one slip could be in both the nodes and their audit.
+part flow
+
 import ./events { Event }
 import ./house { Account }
-import ./messages { Entry, Subscriber }
+import ./messages { Entry, Serial, Subscriber }
 import ./outbox { Update }
 import ./scenario { Scenario }
 import ./simulator { Disks }
@@ -32,6 +34,7 @@ type Ledger {
   withdrawn: Set<Int> = Set(),   // The numbers of the changes that a clerk withdrew.
   is_held: Bool = false,         // The oldest owed change was rejected, and no clerk has acted.
   silent_since: Duration = 0s,   // When a request was last sent, or became due.
+  stage: Stage = :unsent,
   record: Subscription = :not_started,
 }
 
@@ -39,6 +42,7 @@ pub type Audit {
   scenario: Scenario,
   ledgers: Map<Subscriber, Ledger> = Map(),
   restarts: Map<Int, Duration> = Map(),  // When each publisher last came back from a crash.
+  duty: Duty? = none,
 }
 
 pub fn Audit.new(scenario: Scenario) -> Audit { Audit { scenario } }
@@ -57,10 +61,13 @@ pub fn Audit.watch(edit self, now: Duration, event: Event) {
     :sent(:reply(_)) | :lost(_) | :repeated(_) | :delayed(_, _) | :received(_) | :missed(_) => {}
     :save_dropped(_, _) | :crashed(_, _) | :restarted(:house) => {}
   }
+
+  @watch_flow(now, event)
 }
 
 // Compares the books with what's on the disks when the run is over.
 pub fn Audit.finish(self, disks: Disks) {
+  @finish_flow()
   for subscriber, ledger in @ledgers {
     if ledger.owed.first() is some(entry) and not (ledger.is_held and @scenario.no_clerk) {
       fail ledger.violation(:none_lost, "change #{entry.number} never took effect")

@@ -1,5 +1,6 @@
 // An audit that passes everything would show nothing, so most of these give it a run that's wrong.
-import ./messages { Request }
+import ./events { Message, Node }
+import ./messages { Reply, Request }
 import ./outbox { Outbox }
 import ./scenario { Percent }
 
@@ -123,6 +124,83 @@ test "a publisher's silence counts from its restart" {
   audit.watch(18s, sending)
   audit.watch(30s, :restarted(each(:publisher(2), :house)))
   expect audit.watch(30s, sending) fails Violation { rule: :others_flow, .. }
+}
+
+const bob = Subscriber(2)
+
+fn reply(subscriber: Subscriber, serial: Serial) -> Message {
+  :reply(Reply { subscriber, serial, verdict: :applied })
+}
+
+// All that happens to Ann's first change when nothing goes wrong.
+const smooth: List<Event> = [
+  made(1, start),
+  :sent(:request(request(1, start))),
+  :received(:request(request(1, start))),
+  applied(1, start, started),
+  :sent(reply(ann, 1)),
+  :received(reply(ann, 1)),
+  :publisher_saved(ann, :acknowledge),
+]
+
+test "it catches a node that doesn't judge, reply or save the verdict, or that does so late" {
+  _ = audited(smooth)
+  step = each(3, 4, 6)
+  bobs_change = Event.publisher_saved(bob, :add(Entry { number: 1, change: start }))
+  expect audited(smooth[..step] + [bobs_change]) fails Violation { rule: :others_flow, .. }
+
+  var audit = audited(smooth[..step])
+  expect audit.finish(Disks {}) fails Violation { rule: :others_flow, .. }
+  expect audit.watch(1ms, smooth[step]) fails Violation { rule: :others_flow, .. }
+}
+
+test "it catches a node that acts for the wrong subscriber or request" {
+  (step, wrong) = each(
+    (4, Event.sent(reply(bob, 1))),
+    (4, Event.sent(reply(ann, 2))),
+    (6, Event.publisher_saved(bob, :acknowledge)),
+  )
+  expect audited(smooth[..step] + [wrong]) fails Violation { rule: :others_flow, .. }
+}
+
+test "a crash excuses the node that crashed, and no other" {
+  step = each(3, 4, 6)
+  node: Node = each(:house, :publisher(1), :publisher(2))
+  events = smooth[..step] + [Event.crashed(node, :before_acting)]
+  if node == if step == 6 { Node.publisher(1) } else { Node.house } {
+    _ = audited(events)
+  } else {
+    expect audited(events) fails Violation { rule: :others_flow, .. }
+  }
+}
+
+test "the house has to answer a repeat, until the publisher has saved the verdict" {
+  (resent, repeat) = (smooth[1], smooth[2])
+  expect audited(smooth[..5] + [resent, repeat, resent]) fails Violation { rule: :others_flow, .. }
+  _ = audited(smooth[..5] + [resent, repeat, smooth[4]])
+}
+
+test "late copies may be ignored, even if the correction is just like the rejected change" {
+  first = Message.request(request(1, move))
+  second = Message.request(Request { ..request(1, move), serial: 2 })
+  rejection =
+    Message.reply(Reply { subscriber: ann, serial: 1, verdict: :rejected(:never_started) })
+  _ = audited([
+    made(1, move),
+    :sent(first),
+    :sent(first),
+    :received(first),
+    rejected(1, move),
+    :sent(rejection),
+    :repeated(rejection),
+    :received(rejection),
+    :publisher_saved(ann, :hold(:never_started)),
+    corrected(move),
+    :sent(second),
+    :received(first),
+    :received(rejection),
+    :sent(second),
+  ])
 }
 
 test "a run with lying disks ends, and the audit catches its lost and repeated changes" {
