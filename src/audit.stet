@@ -4,7 +4,7 @@
 // a serial. Otherwise one slip could be in both the nodes and their audit.
 part flow
 
-import ./events { Event }
+import ./events { Event, Node }
 import ./house { Account }
 import ./messages { Entry, Serial, Subscriber }
 import ./outbox { Update }
@@ -35,6 +35,7 @@ type Ledger {
   is_held: Bool = false,         // The oldest owed change was rejected, and no clerk has acted.
   silent_since: Duration = 0s,   // When a request was last sent, or became due.
   stage: Stage = :unsent,
+  in_transit: Int = 0,  // How many copies of this subscriber's messages are on their way.
   record: Subscription = :not_started,
 }
 
@@ -42,6 +43,7 @@ pub type Audit {
   scenario: Scenario,
   ledgers: Map<Subscriber, Ledger> = Map(),
   restarts: Map<Int, Duration> = Map(),  // When each publisher last came back from a crash.
+  down: Set<Node> = Set(),
   duty: Duty? = none,
 }
 

@@ -1,5 +1,5 @@
 // An audit that passes everything would show nothing, so most of these give it a run that's wrong.
-import ./events { Message, Node }
+import ./events { Message }
 import ./messages { Reply, Request }
 import ./outbox { Outbox }
 import ./scenario { Percent }
@@ -201,6 +201,28 @@ test "late copies may be ignored, even if the correction is just like the reject
     :received(rejection),
     :sent(second),
   ])
+}
+
+test "it catches a message that vanishes" {
+  message = each(Message.request(request(1, start)), reply(ann, 1))
+  audited([:sent(message), :lost(message)]).finish(Disks {})
+
+  events: List<Event> =
+    each([:sent(message)], [:sent(message), :repeated(message), :received(message)])
+  expect audited(events).finish(Disks {}) fails Violation { rule: :others_flow, .. }
+}
+
+test "only a node that's down may miss a message" {
+  (sent, missed) = (Event.sent(reply(ann, 1)), Event.missed(reply(ann, 1)))
+  crash = Event.crashed(:publisher(1), :after_acting)
+  audited([sent, crash, missed]).finish(Disks {})
+
+  events: List<Event> = each(
+    [sent, missed],
+    [sent, crash, :restarted(:publisher(1)), missed],
+    [sent, :crashed(:house, :after_acting), :crashed(:publisher(2), :after_acting), missed],
+  )
+  expect audited(events) fails Violation { rule: :others_flow, .. }
 }
 
 test "a run with lying disks ends, and the audit catches its lost and repeated changes" {

@@ -26,14 +26,32 @@ fn Audit.watch_flow(edit self, now: Duration, event: Event) {
     fail duty.violation()
   }
 
+  match event {
+    :crashed(node, _) => @down.add(node)
+    :restarted(node) => @down.swap_remove(node)
+    :missed(message) if not @down.has(message.receiver(@scenario)) => {
+      fail @ledger(message.subscriber())
+        .violation(:others_flow, "a node that's up missed a message")
+    }
+    else => {}
+  }
+
   subscriber = event.subscriber() else return
-  if @ledger(subscriber).advance(event) is some((task, serial)) {
+  edit ledger = @ledger(subscriber)
+  if event is :sent(_) | :repeated(_) { ledger.in_transit += 1 }
+  if event is :lost(_) | :received(_) | :missed(_) { ledger.in_transit -= 1 }
+  if ledger.advance(event) is some((task, serial)) {
     @duty = Duty { task, subscriber, serial, due: now }
   }
 }
 
 fn Audit.finish_flow(self) {
   if @duty is some(duty) { fail duty.violation() }
+  for _, ledger in @ledgers {
+    if ledger.in_transit > 0 {
+      fail ledger.violation(:others_flow, "a message that wasn't lost never arrived")
+    }
+  }
 }
 
 // Moves on to the next stage. Returns any task that the event gives a node, and for which request.
