@@ -37,8 +37,15 @@ SPEC.md leaves these open. Each has the answer that the program gives today.
 - A clerk works at the publisher, and sees only the rejected change and the reason. A clerk may
   withdraw a change that could be corrected, and a correction may be rejected in its turn.
 - A subscriber doesn't hear of a clerk's decision, so one mistake can lead to further rejections.
-- Changes "keep flowing" if a publisher that's up sends each subscriber's next change at least every
-  8 s, unless it's held, and only held outboxes have anything left at the end.
+- Changes "keep flowing" if one that isn't held waits only for its subscriber's earlier changes,
+  the network or a node that's down:
+  - A publisher that's up sends it as soon as its turn comes, and then at least every 8 s.
+  - Each message that isn't lost arrives, and only a node that's down misses one.
+  - Unless it crashes, the house at once judges the request and answers it, or a repeat of it, and
+    the publisher at once saves the verdict.
+  - Only held outboxes have anything left at the end.
+- Once a disk has dropped a save, the audit doesn't expect the nodes to act at once for that
+  subscriber. It reports the change that's lost or repeated, if there is one.
 - Changes may be left waiting at the end only with `--no-clerk`.
 - The audit stops at the first broken rule, and `--runs` stops at that seed. The counts cover
   everything up to there.

@@ -23,9 +23,6 @@ pub table Rule | statement: Str {
 
 pub data Violation { rule: Rule, subscriber: Subscriber, detail: Text }
 
-// A publisher that's up has to send a subscriber's next change at least this often.
-const longest_silence = 8s
-
 // What the audit knows of one subscriber.
 type Ledger {
   subscriber: Subscriber,
@@ -42,7 +39,8 @@ type Ledger {
 pub type Audit {
   scenario: Scenario,
   ledgers: Map<Subscriber, Ledger> = Map(),
-  restarts: Map<Int, Duration> = Map(),  // When each publisher last came back from a crash.
+  restarts: Map<Int, Duration> = Map(),        // When each publisher last came back from a crash.
+  served: Map<Int, List<Subscriber>> = Map(),  // Each publisher's subscribers so far.
   down: Set<Node> = Set(),
   duty: Duty? = none,
 }
@@ -54,14 +52,9 @@ pub fn Audit.watch(edit self, now: Duration, event: Event) {
   match event {
     :publisher_saved(subscriber, update) => @ledger(subscriber).publisher_saved(now, update)
     :house_saved(request, account) => @ledger(request.subscriber).judged(request.entry, account)
-    :sent(:request(request)) => {
-      up_since = @restarts.get(@scenario.publisher_of(request.subscriber)) else 0s
-      @ledger(request.subscriber).sent(now, up_since)
-    }
-    :restarted(:publisher(number)) => @restarts[number] = now
-    // No other fault excuses anything.
-    :sent(:reply(_)) | :lost(_) | :repeated(_) | :delayed(_, _) | :received(_) | :missed(_) => {}
-    :save_dropped(_, _) | :crashed(_, _) | :restarted(:house) => {}
+    // No fault excuses a wrong save.
+    :sent(_) | :lost(_) | :repeated(_) | :delayed(_, _) | :received(_) | :missed(_) => {}
+    :save_dropped(_, _) | :crashed(_, _) | :restarted(_) => {}
   }
 
   @watch_flow(now, event)
@@ -120,15 +113,6 @@ fn Ledger.publisher_saved(edit self, now: Duration, update: Update) {
     // These are the publisher's own bookkeeping. If they're wrong, it shows at the house.
     :acknowledge | :hold(_) => {}
   }
-}
-
-fn Ledger.sent(edit self, now: Duration, up_since: Duration) {
-  silence = now - max(@silent_since, up_since)
-  if silence > longest_silence and not @is_held and @owed.first() is some(entry) {
-    fail @violation(:others_flow, "change #{entry.number} went unsent for {silence}")
-  }
-
-  @silent_since = now
 }
 
 fn Ledger.judged(edit self, entry: Entry, account: Account) {

@@ -112,7 +112,7 @@ test "it catches a hold that's broken, and a clerk's decision that's ignored" {
 
 test "it catches a change that's kept waiting when it isn't held" {
   sending = Event.sent(:request(request(1, start)))
-  var audit = audited([made(1, start)])
+  var audit = audited([made(1, start), sending])
   audit.watch(8s, sending)
   expect audit.watch(16001ms, sending) fails Violation { rule: :others_flow, .. }
 }
@@ -121,6 +121,7 @@ test "a publisher's silence counts from its restart" {
   sending = Event.sent(:request(request(1, start)))
   var audit = audited([made(1, start)])
   audit.watch(10s, :restarted(:publisher(1)))
+  audit.watch(10s, sending)
   audit.watch(18s, sending)
   audit.watch(30s, :restarted(each(:publisher(2), :house)))
   expect audit.watch(30s, sending) fails Violation { rule: :others_flow, .. }
@@ -201,6 +202,42 @@ test "late copies may be ignored, even if the correction is just like the reject
     :received(rejection),
     :sent(second),
   ])
+}
+
+test "a change has to be sent as soon as its turn comes, or its publisher restarts" {
+  sending = Event.sent(:request(Request { ..request(1, start), serial: 2 }))
+  events: List<Event> = each(
+    [made(1, start)],
+    [made(1, move), rejected(1, move), corrected(start)],
+    smooth[..5] + [made(2, move)] + smooth[5..],
+    [made(1, start), sending, :crashed(:publisher(1), :after_acting), :restarted(:publisher(1))],
+  )
+  var audit = Audit(Scenario {})
+  for at, event in events {
+    is_last_step = at == events.size - 1 or event is :received(:reply(_))
+    audit.watch(if is_last_step { 1s } else { 0s }, event)
+  }
+
+  if each(true, false) {
+    audit.watch(1s, sending)
+  } else {
+    expect audit.watch(1001ms, sending) fails Violation { rule: :others_flow, .. }
+  }
+}
+
+test "a crash or a late reply doesn't hide the silence before it" {
+  ending: List<Event> = each([:crashed(:publisher(1), :before_acting)], smooth[5..])
+  waiting = smooth[..5] + [made(2, move)]
+  var prompt = audited(waiting), late = audited(waiting)
+  for event in ending { prompt.watch(8s, event) }
+  for event in ending[..ending.size - 1] { late.watch(8001ms, event) }
+  expect late.watch(8001ms, ending[ending.size - 1]) fails Violation { rule: :others_flow, .. }
+}
+
+test "sending some other request doesn't count as resending" {
+  var audit = audited(smooth[..2])
+  audit.watch(8s, :sent(:request(Request { ..request(1, start), serial: 2 })))
+  expect audit.watch(9s, smooth[1]) fails Violation { rule: :others_flow, .. }
 }
 
 test "it catches a message that vanishes" {

@@ -3,6 +3,9 @@
 // needn't know who else is held.
 part of audit
 
+// A publisher that's up has to send a subscriber's next change at least this often.
+const longest_silence = 8s
+
 // How far a subscriber's oldest unsettled change has got. The audit uses a serial only to tell the
 // copies of this request, and of its reply, from late copies of earlier ones.
 type Stage =
@@ -26,6 +29,7 @@ fn Audit.watch_flow(edit self, now: Duration, event: Event) {
     fail duty.violation()
   }
 
+  @watch_sending(now, event)
   match event {
     :crashed(node, _) => @down.add(node)
     :restarted(node) => @down.swap_remove(node)
@@ -52,6 +56,49 @@ fn Audit.finish_flow(self) {
       fail ledger.violation(:others_flow, "a message that wasn't lost never arrived")
     }
   }
+}
+
+// A publisher's silence is measured when it ends, be that by a request, a late reply or a crash.
+fn Audit.watch_sending(edit self, now: Duration, event: Event) {
+  match event {
+    :sent(:request(request)) => {
+      up_since = @up_since(@scenario.publisher_of(request.subscriber))
+      edit ledger = @ledger(request.subscriber)
+      is_stale = ledger.stage is :sent(serial) | :judged(serial) and request.serial != serial
+      if not is_stale { ledger.end_silence(now, up_since) }
+    }
+    :publisher_saved(subscriber, :acknowledge) => {
+      up_since = @up_since(@scenario.publisher_of(subscriber))
+      edit ledger = @ledger(subscriber)
+      if ledger.stage is not :unknown { ledger.end_silence(now, up_since) }
+    }
+    :crashed(:publisher(number), _) => {
+      up_since = @up_since(number)
+      for subscriber in @served.get_or_insert(number, []) {
+        edit ledger = @ledgers[subscriber]
+        if ledger.stage is not :unknown { ledger.end_silence(now, up_since) }
+      }
+    }
+    :restarted(:publisher(number)) => @restarts[number] = now
+    :publisher_saved(subscriber, :add(Entry { number: 1, .. })) => {
+      @served.get_or_insert(@scenario.publisher_of(subscriber), []).push(subscriber)
+    }
+    else => {}
+  }
+}
+
+fn Audit.up_since(self, publisher: Int) -> Duration { @restarts.get(publisher) else 0s }
+
+// A change is sent as soon as its turn comes, and again as soon as its publisher restarts.
+fn Ledger.end_silence(edit self, now: Duration, up_since: Duration) {
+  is_due_at_once = @stage is :unsent or (up_since > @silent_since and @stage is not :unknown)
+  allowed = if is_due_at_once { 0s } else { longest_silence }
+  silence = now - max(@silent_since, up_since)
+  if silence > allowed and not @is_held and @owed.first() is some(entry) {
+    fail @violation(:others_flow, "change #{entry.number} went unsent for {silence}")
+  }
+
+  @silent_since = now
 }
 
 // Moves on to the next stage. Returns any task that the event gives a node, and for which request.
