@@ -31,6 +31,7 @@ type Ledger {
   withdrawn: Set<Int> = Set(),   // The numbers of the changes that a clerk withdrew.
   is_held: Bool = false,         // The oldest owed change was rejected, and no clerk has acted.
   silent_since: Duration = 0s,   // When a request was last sent, or became due.
+  has_restarted: Bool = false,   // The publisher has restarted, and not yet resent.
   stage: Stage = :unsent,
   in_transit: Int = 0,  // How many copies of this subscriber's messages are on their way.
   record: Subscription = :not_started,
@@ -39,8 +40,7 @@ type Ledger {
 pub type Audit {
   scenario: Scenario,
   ledgers: Map<Subscriber, Ledger> = Map(),
-  restarts: Map<Int, Duration> = Map(),        // When each publisher last came back from a crash.
-  served: Map<Int, List<Subscriber>> = Map(),  // Each publisher's subscribers so far.
+  served: Map<Node, List<Subscriber>> = Map(),  // Each publisher's subscribers so far.
   down: Set<Node> = Set(),
   duty: Duty? = none,
 }
@@ -49,15 +49,19 @@ pub fn Audit.new(scenario: Scenario) -> Audit { Audit { scenario } }
 
 // Fails at the first event that breaks a rule.
 pub fn Audit.watch(edit self, now: Duration, event: Event) {
+  @check_duty(now, event)
+  @watch_nodes(now, event)
+  edit ledger = @ledger(event.subscriber() else return)
   match event {
-    :publisher_saved(subscriber, update) => @ledger(subscriber).publisher_saved(now, update)
-    :house_saved(request, account) => @ledger(request.subscriber).judged(request.entry, account)
+    :publisher_saved(_, update) => ledger.publisher_saved(now, update)
+    :house_saved(request, account) => ledger.judged(request.entry, account)
     // No fault excuses a wrong save.
     :sent(_) | :lost(_) | :repeated(_) | :delayed(_, _) | :received(_) | :missed(_) => {}
     :save_dropped(_, _) | :crashed(_, _) | :restarted(_) => {}
   }
 
-  @watch_flow(now, event)
+  ledger.watch_messages(now, event)
+  @duty = ledger.advance(now, event)
 }
 
 // Compares the books with what's on the disks when the run is over.

@@ -24,28 +24,37 @@ table Task     | if_neglected: Str {
 // What a node has to do next, with no time passing, unless it crashes.
 type Duty { task: Task, subscriber: Subscriber, serial: Serial, due: Duration }
 
-fn Audit.watch_flow(edit self, now: Duration, event: Event) {
-  if @duty.take() is some(duty) and not (now == duty.due and duty.is_ended_by(@scenario, event)) {
-    fail duty.violation()
-  }
+fn Audit.check_duty(edit self, now: Duration, event: Event) {
+  duty = @duty.take() else return
+  if now != duty.due or not duty.is_ended_by(@scenario, event) { fail duty.violation() }
+}
 
-  @watch_sending(now, event)
+// Keeps track of which nodes are down, and of the subscribers who wait for them.
+fn Audit.watch_nodes(edit self, now: Duration, event: Event) {
   match event {
-    :crashed(node, _) => @down.add(node)
-    :restarted(node) => @down.swap_remove(node)
+    :publisher_saved(subscriber, :add(Entry { number: 1, .. })) => {
+      @served.get_or_insert(:publisher(@scenario.publisher_of(subscriber)), []).push(subscriber)
+    }
+    :crashed(node, _) => {
+      @down.add(node)
+      for subscriber in @served.get_or_insert(node, []) {
+        edit ledger = @ledgers[subscriber]
+        if ledger.stage is not :unknown { ledger.end_silence(now) }
+      }
+    }
+    :restarted(node) => {
+      @down.swap_remove(node)
+      for subscriber in @served.get_or_insert(node, []) {
+        edit ledger = @ledgers[subscriber]
+        ledger.silent_since = now
+        ledger.has_restarted = true
+      }
+    }
     :missed(message) if not @down.has(message.receiver(@scenario)) => {
-      fail @ledger(message.subscriber())
-        .violation(:others_flow, "a node that's up missed a message")
+      detail = "a node that's up missed a message"
+      fail Violation { rule: :others_flow, subscriber: message.subscriber(), detail }
     }
     else => {}
-  }
-
-  subscriber = event.subscriber() else return
-  edit ledger = @ledger(subscriber)
-  if event is :sent(_) | :repeated(_) { ledger.in_transit += 1 }
-  if event is :lost(_) | :received(_) | :missed(_) { ledger.in_transit -= 1 }
-  if ledger.advance(event) is some((task, serial)) {
-    @duty = Duty { task, subscriber, serial, due: now }
   }
 }
 
@@ -58,66 +67,48 @@ fn Audit.finish_flow(self) {
   }
 }
 
-// A publisher's silence is measured when it ends, be that by a request, a late reply or a crash.
-fn Audit.watch_sending(edit self, now: Duration, event: Event) {
-  match event {
-    :sent(:request(request)) => {
-      up_since = @up_since(@scenario.publisher_of(request.subscriber))
-      edit ledger = @ledger(request.subscriber)
-      is_stale = ledger.stage is :sent(serial) | :judged(serial) and request.serial != serial
-      if not is_stale { ledger.end_silence(now, up_since) }
-    }
-    :publisher_saved(subscriber, :acknowledge) => {
-      up_since = @up_since(@scenario.publisher_of(subscriber))
-      edit ledger = @ledger(subscriber)
-      if ledger.stage is not :unknown { ledger.end_silence(now, up_since) }
-    }
-    :crashed(:publisher(number), _) => {
-      up_since = @up_since(number)
-      for subscriber in @served.get_or_insert(number, []) {
-        edit ledger = @ledgers[subscriber]
-        if ledger.stage is not :unknown { ledger.end_silence(now, up_since) }
-      }
-    }
-    :restarted(:publisher(number)) => @restarts[number] = now
-    :publisher_saved(subscriber, :add(Entry { number: 1, .. })) => {
-      @served.get_or_insert(@scenario.publisher_of(subscriber), []).push(subscriber)
-    }
+fn Ledger.watch_messages(edit self, now: Duration, event: Event) {
+  if event is :sent(_) | :repeated(_) { @in_transit += 1 }
+  if event is :lost(_) | :received(_) | :missed(_) { @in_transit -= 1 }
+
+  match (@stage, event) {
+    (:sent(serial) | :judged(serial), :sent(:request(other))) if other.serial != serial => {}
+    (_, :sent(:request(_))) | (:judged(_), :publisher_saved(_, :acknowledge)) => @end_silence(now)
     else => {}
   }
 }
 
-fn Audit.up_since(self, publisher: Int) -> Duration { @restarts.get(publisher) else 0s }
-
-// A change is sent as soon as its turn comes, and again as soon as its publisher restarts.
-fn Ledger.end_silence(edit self, now: Duration, up_since: Duration) {
-  is_due_at_once = @stage is :unsent or (up_since > @silent_since and @stage is not :unknown)
+// A publisher's silence is measured when it ends, be that by a request, a late reply or a crash. A
+// change is to be sent as soon as its turn comes, and again as soon as its publisher restarts.
+fn Ledger.end_silence(edit self, now: Duration) {
+  is_due_at_once = @stage is :unsent or (@has_restarted and @stage is not :unknown)
   allowed = if is_due_at_once { 0s } else { longest_silence }
-  silence = now - max(@silent_since, up_since)
+  silence = now - @silent_since
   if silence > allowed and not @is_held and @owed.first() is some(entry) {
     fail @violation(:others_flow, "change #{entry.number} went unsent for {silence}")
   }
 
   @silent_since = now
+  @has_restarted = false
 }
 
-// Moves on to the next stage. Returns any task that the event gives a node, and for which request.
-fn Ledger.advance(edit self, event: Event) -> (Task, Serial)? {
+// Moves on to the next stage, and returns any duty that the event gives a node.
+fn Ledger.advance(edit self, now: Duration, event: Event) -> Duty? {
   match (@stage, event) {
     (:unknown, _) | (_, :save_dropped(_, _)) => @stage = :unknown
     (:unsent, :sent(:request(request))) => @stage = :sent(request.serial)
     (:sent(serial), :received(:request(request))) if request.serial == serial => {
-      return (:judge, serial)
+      return @duty(:judge, serial, now)
     }
     (:sent(serial), :house_saved(_, _)) => {
       @stage = :judged(serial)
-      return (:reply, serial)
+      return @duty(:reply, serial, now)
     }
     (:judged(serial), :received(:request(request))) if request.serial == serial => {
-      return (:reply, serial)
+      return @duty(:reply, serial, now)
     }
     (:judged(serial), :received(:reply(reply))) if reply.serial == serial => {
-      return (:save_verdict, serial)
+      return @duty(:save_verdict, serial, now)
     }
     (_, :publisher_saved(_, :hold(_))) => @stage = :held
     (_, :publisher_saved(_, :acknowledge | :resolve(_))) => @stage = :unsent
@@ -125,6 +116,10 @@ fn Ledger.advance(edit self, event: Event) -> (Task, Serial)? {
   }
 
   none
+}
+
+fn Ledger.duty(self, task: Task, serial: Serial, due: Duration) -> Duty {
+  Duty { task, subscriber: @subscriber, serial, due }
 }
 
 fn Duty.is_ended_by(self, scenario: Scenario, event: Event) -> Bool {
