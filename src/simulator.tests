@@ -118,3 +118,49 @@ test "however many crashes are planned, a node has at most one after the duratio
     .filter(((at, event)) => at > scenario.duration and event is :crashed(_, _))
   expect late.size <= scenario.publishers + 1
 }
+
+fn Simulator.run_to_end(edit self) -> List<(Duration, Event)> {
+  var events = List<(Duration, Event)>()
+  while @agenda.next() is some(happening) {
+    @handle(happening)
+    for event in @events { events.push((@agenda.now, event)) }
+    @events.clear()
+  }
+
+  events
+}
+
+// This needs no notion of how long is too long. Any wait at all would change the run.
+test "other people's holds leave a run the same, event for event" (seed: Int) {
+  scenario = Scenario {
+    changes: 40,
+    subscribers: 5,
+    duration: 30s,
+    mistakes: each(0, 30),
+    loss: each(0, 40),
+  }
+
+  // Each publisher gets a stranger whose first change is held, with many more behind it.
+  var simulator = Simulator {
+    scenario: Scenario { duration: 0s, no_clerk: true },
+    rng: random.new(1),
+  }
+
+  strangers = [Subscriber(6), Subscriber(7), Subscriber(8)]
+  for stranger in strangers {
+    for _ in 0..50 {
+      effects = publisher.on_change(stranger, simulator.outbox(stranger), :suspend)
+      simulator.run_publisher(stranger, effects)
+    }
+  }
+
+  _ = simulator.run_to_end()
+  for stranger in strangers { expect simulator.outbox(stranger).hold == :never_started }
+
+  // Only the clock and the dice start again, so the nodes keep whatever they know of the holds.
+  simulator.scenario = scenario
+  simulator.rng = random.new(seed)
+  simulator.agenda = Agenda()
+  simulator.plan()
+  expect simulator.run_to_end() == events_of(scenario, seed)
+}
