@@ -19,12 +19,23 @@ pub data Decision { serial: Serial, resolution: Resolution }
 
 // The subscriber makes a change. It waits for its turn if others are ahead of it.
 pub fn on_change(subscriber: Subscriber, outbox: Outbox, change: Change) -> List<Effect> {
+  claim are_about(result, subscriber, outbox)
+
   save = Effect.save(:add(Entry { number: outbox.made + 1, change }))
   if outbox.queue.is_empty() { [save, send_now(subscriber, outbox.serial)] } else { [save] }
 }
 
 // Sends the oldest change, and waits twice as long as before for its verdict, up to a limit.
 pub fn on_timer(outbox: Outbox, timer: Timer) -> List<Effect> {
+  claim are_about(result, timer.subscriber, outbox)
+
+  // It never gives up, never waits more than 8 seconds, and never floods the house.
+  claim if outbox.awaits(timer.serial) {
+    result is [:send(_), :set_timer(next)]
+      and next.serial == timer.serial
+      and 250ms <= next.wait <= 8s
+  }
+
   if not outbox.awaits(timer.serial) { return [] }
   request = Request { subscriber: timer.subscriber, serial: timer.serial, entry: outbox.queue[0] }
   wait = min(max(timer.wait * 2, first_wait), longest_wait)
@@ -33,6 +44,8 @@ pub fn on_timer(outbox: Outbox, timer: Timer) -> List<Effect> {
 
 // A reply that's repeated, or is about an earlier request, is ignored.
 pub fn on_reply(outbox: Outbox, reply: Reply) -> List<Effect> {
+  claim are_about(result, reply.subscriber, outbox)
+
   if not outbox.awaits(reply.serial) { return [] }
   match reply.verdict {
     :applied => [:save(:acknowledge), send_now(reply.subscriber, outbox.serial + 1)]
@@ -42,15 +55,39 @@ pub fn on_reply(outbox: Outbox, reply: Reply) -> List<Effect> {
 
 // A clerk can only touch a change that the house has rejected. Any other may have taken effect.
 pub fn on_decision(subscriber: Subscriber, outbox: Outbox, decision: Decision) -> List<Effect> {
+  claim are_about(result, subscriber, outbox)
+
   if outbox.hold is none or decision.serial != outbox.serial { return [] }
   [:save(:resolve(decision.resolution)), send_now(subscriber, outbox.serial + 1)]
 }
 
 // After a crash, this is called for each saved outbox.
 pub fn on_restart(subscriber: Subscriber, outbox: Outbox) -> List<Effect> {
+  claim are_about(result, subscriber, outbox)
+
   if outbox.awaits(outbox.serial) { [send_now(subscriber, outbox.serial)] } else { [] }
 }
 
 fn send_now(subscriber: Subscriber, serial: Serial) -> Effect {
   :set_timer(Timer { subscriber, serial, wait: 0s })
+}
+
+// Each timer and request names this subscriber, and a request carries their oldest change. A step
+// that sends does so first, so the outbox is still as it was.
+pub spec fn are_about(effects: [Effect], subscriber: Subscriber, outbox: Outbox) -> Bool {
+  every at, effect in effects {
+    match effect {
+      :save(_) => true
+      :set_timer(timer) => timer.subscriber == subscriber
+      :send(request) => at == 0 and request.subscriber == subscriber and carries(request, outbox)
+    }
+  }
+}
+
+// The request is for the change at the front of this outbox, which isn't held.
+pub spec fn carries(request: Request, outbox: Outbox) -> Bool {
+  outbox.hold is none
+    and request.serial == outbox.serial
+    and not outbox.queue.is_empty()
+    and request.entry == outbox.queue[0]
 }
