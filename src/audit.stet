@@ -4,12 +4,12 @@
 // a serial. Otherwise one slip could be in both the nodes and their audit.
 part flow
 
+import ./disks { Disks }
 import ./events { Event, Node }
 import ./house { Account }
 import ./messages { Entry, Serial, Subscriber }
 import ./outbox { Update }
 import ./scenario { Scenario }
-import ./simulator { Disks }
 import ./subscription { Change, Subscription }
 
 pub table Rule | statement: Str {

@@ -3,6 +3,7 @@ import ./events { Message }
 import ./messages { Reply, Request }
 import ./outbox { Outbox }
 import ./scenario { Percent }
+import ./simulator
 
 const ann = Subscriber(1)
 const start = Change.start("1 Elm St")

@@ -2,6 +2,7 @@
 // a scenario and a seed decide the whole run.
 import random { Rng }
 import ./agenda { Agenda }
+import ./disks { Disks, spares_all, spares_others }
 import ./events { CrashPoint, Event, Message, Node }
 import ./house { Account }
 import ./messages { Request, Subscriber }
@@ -20,12 +21,6 @@ const longest_retry = 5s
 // Once the faults are over, sound nodes never resend for this long with nothing to show for it. So
 // the simulator then lets their timers lapse, and the audit finds what was left undone.
 const patience = 1m
-
-// What the nodes have saved. Their rules can see nothing else.
-pub data Disks {
-  outboxes: Map<Int, Map<Subscriber, Outbox>> = Map(),  // By publisher.
-  accounts: Map<Subscriber, Account> = Map(),
-}
 
 // The machine that a node runs on.
 type Machine {
@@ -91,6 +86,15 @@ fn Simulator.add_within(edit self, longest: Duration, take happening: Happening)
 }
 
 fn Simulator.handle(edit self, take happening: Happening) {
+  // Whatever happens for one subscriber leaves every other outbox and account alone. A crash or a
+  // restart leaves them all alone.
+  claim match happening {
+    :call(subscriber) | :clerk_visit(subscriber) => spares_others(old @disks, @disks, subscriber)
+    :timer(timer, _) => spares_others(old @disks, @disks, timer.subscriber)
+    :arrival(message) => spares_others(old @disks, @disks, message.subscriber())
+    :crash(_) | :restart(_) => spares_all(old @disks, @disks)
+  }
+
   match happening {
     :call(subscriber) => @take_call(subscriber)
     :clerk_visit(subscriber) => @visit(subscriber)
@@ -103,6 +107,9 @@ fn Simulator.handle(edit self, take happening: Happening) {
 
 // A subscriber calls their publisher to make a change.
 fn Simulator.take_call(edit self, subscriber: Subscriber) {
+  claim spares_others(old @disks, @disks, subscriber)
+
+  @disks.enroll(@scenario.publisher_of(subscriber), subscriber)
   believed = @beliefs.get(subscriber) else Subscription.not_started
   change = if @rng.below(100) < @scenario.mistakes {
     people.mistaken_change(believed, edit @rng)
@@ -119,6 +126,8 @@ fn Simulator.take_call(edit self, subscriber: Subscriber) {
 
 // A clerk comes to the publisher to look at a held change.
 fn Simulator.visit(edit self, subscriber: Subscriber) {
+  claim spares_others(old @disks, @disks, subscriber)
+
   outbox = @outbox(subscriber)
   reason = outbox.hold else return
   (serial, rejected) = (outbox.serial, copy outbox.queue[0].change)
@@ -130,16 +139,16 @@ fn Simulator.visit(edit self, subscriber: Subscriber) {
 }
 
 fn Simulator.fire(edit self, timer: Timer, crashes_so_far: Int) {
+  claim spares_others(old @disks, @disks, timer.subscriber)
+
   // A timer doesn't survive a crash.
   if crashes_so_far != @machine(@node_of(timer.subscriber)).crashes_so_far { return }
   if @agenda.now > max(@scenario.duration, @last_progress) + patience { return }
   @run_publisher(timer.subscriber, publisher.on_timer(@outbox(timer.subscriber), timer))
 }
 
-fn Simulator.outbox(edit self, subscriber: Subscriber) -> edit Outbox {
-  @disks.outboxes
-    .get_or_insert(@scenario.publisher_of(subscriber), Map())
-    .get_or_insert(subscriber, Outbox())
+fn Simulator.outbox(self, subscriber: Subscriber) -> read Outbox {
+  @disks.outbox(@scenario.publisher_of(subscriber), subscriber)
 }
 
 fn Simulator.machine(edit self, node: Node) -> edit Machine {
@@ -156,6 +165,9 @@ fn Simulator.run_publisher(
   subscriber: Subscriber,
   effects: [publisher.Effect],
 ) -> ignorable Bool {
+  claim spares_others(old @disks, @disks, subscriber)
+  claim if effects.all(effect => effect is not :save(_)) { identical(@disks, old @disks) }
+
   node = @node_of(subscriber)
   if not @machine(node).is_up { return false }
   crash_after = @choose_crash(node, effects.size)
@@ -177,14 +189,19 @@ fn Simulator.run_publisher(
 
 fn Simulator.save_outbox(edit self, subscriber: Subscriber, update: Update) {
   @events.push(:publisher_saved(subscriber, update))
-  if @disk_keeps_save(@node_of(subscriber), subscriber) { @outbox(subscriber).apply(update) }
+  if @disk_keeps_save(@node_of(subscriber), subscriber) {
+    @disks.save_outbox(@scenario.publisher_of(subscriber), subscriber, update)
+  }
+
   if update is :hold(_) and not @scenario.no_clerk {
     @add_within(@scenario.clerk_time, :clerk_visit(subscriber))
   }
 }
 
 fn Simulator.run_house(edit self, request: Request) {
-  effects = house.receive(@disks.accounts.get_or_insert(request.subscriber, Account {}), request)
+  claim spares_others(old @disks, @disks, request.subscriber)
+
+  effects = house.receive(@disks.account(request.subscriber), request)
   crash_after = @choose_crash(:house, effects.size)
   var has_saved = false
   for effect in effects[..crash_after else effects.size] {
@@ -192,7 +209,7 @@ fn Simulator.run_house(edit self, request: Request) {
       :save(account) => {
         @events.push(:house_saved(request, account))
         if @disk_keeps_save(:house, request.subscriber) {
-          @disks.accounts[request.subscriber] = account
+          @disks.save_account(request.subscriber, account)
         }
 
         has_saved = true
@@ -238,6 +255,8 @@ fn Simulator.crash(edit self, node: Node, point: CrashPoint) {
 
 // The house has nothing to do when it comes back, since the publishers will resend.
 fn Simulator.restart(edit self, node: Node) {
+  claim spares_all(old @disks, @disks)
+
   @machine(node).is_up = true
   @last_progress = @agenda.now
   @events.push(:restarted(node))
@@ -259,6 +278,8 @@ fn Simulator.send(edit self, take message: Message) {
 }
 
 fn Simulator.deliver(edit self, message: Message) {
+  claim spares_others(old @disks, @disks, message.subscriber())
+
   if not @machine(message.receiver(@scenario)).is_up {
     @events.push(:missed(message))
     return

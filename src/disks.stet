@@ -1,0 +1,54 @@
+// What the nodes have saved. Their rules can see nothing else.
+import ./house { Account }
+import ./messages { Subscriber }
+import ./outbox { Outbox, Update }
+
+pub data Disks {
+  outboxes: Map<Int, Map<Subscriber, Outbox>> = Map(),  // By publisher.
+  accounts: Map<Subscriber, Account> = Map(),
+}
+
+const empty_outbox = Outbox()
+const empty_account = Account {}
+
+pub fn Disks.outbox(self, publisher: Int, subscriber: Subscriber) -> read Outbox {
+  @outboxes.get(publisher)?.get(subscriber) else empty_outbox
+}
+
+pub fn Disks.account(self, subscriber: Subscriber) -> read Account {
+  @accounts.get(subscriber) else empty_account
+}
+
+// Lists the subscriber at the publisher, if they're new to it.
+pub fn Disks.enroll(edit self, publisher: Int, subscriber: Subscriber) {
+  claim spares_all(old self, self)
+
+  _ = @outboxes.get_or_insert(publisher, Map()).get_or_insert(subscriber, Outbox())
+}
+
+pub fn Disks.save_outbox(edit self, publisher: Int, subscriber: Subscriber, update: Update) {
+  claim spares_others(old self, self, subscriber)
+
+  @outboxes.get_or_insert(publisher, Map()).get_or_insert(subscriber, Outbox()).apply(update)
+}
+
+pub fn Disks.save_account(edit self, subscriber: Subscriber, take account: Account) {
+  claim spares_others(old self, self, subscriber)
+
+  @accounts[subscriber] = account
+}
+
+// The subscriber's account is as it was, and so is their outbox, on any publisher's disk.
+pub spec fn spares(before: Disks, after: Disks, subscriber: Subscriber) -> Bool {
+  identical(after.account(subscriber), before.account(subscriber)) and every publisher: Int {
+    identical(after.outbox(publisher, subscriber), before.outbox(publisher, subscriber))
+  }
+}
+
+pub spec fn spares_others(before: Disks, after: Disks, subscriber: Subscriber) -> Bool {
+  every other: Subscriber { other == subscriber or spares(before, after, other) }
+}
+
+pub spec fn spares_all(before: Disks, after: Disks) -> Bool {
+  every subscriber: Subscriber { spares(before, after, subscriber) }
+}
