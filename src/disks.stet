@@ -1,7 +1,7 @@
 // What the nodes have saved. Their rules can see nothing else.
 import ./house { Account }
 import ./messages { Subscriber }
-import ./outbox { Outbox, Update }
+import ./outbox { Outbox, Update, is_updated }
 
 pub data Disks {
   outboxes: Map<Int, Map<Subscriber, Outbox>> = Map(),  // By publisher.
@@ -27,12 +27,14 @@ pub fn Disks.enroll(edit self, publisher: Int, subscriber: Subscriber) {
 }
 
 pub fn Disks.save_outbox(edit self, publisher: Int, subscriber: Subscriber, update: Update) {
+  claim is_updated((old self).outbox(publisher, subscriber), update, @outbox(publisher, subscriber))
   claim spares_others(old self, self, subscriber)
 
   @outboxes.get_or_insert(publisher, Map()).get_or_insert(subscriber, Outbox()).apply(update)
 }
 
 pub fn Disks.save_account(edit self, subscriber: Subscriber, take account: Account) {
+  claim @account(subscriber) == account
   claim spares_others(old self, self, subscriber)
 
   @accounts[subscriber] = account

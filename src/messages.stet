@@ -1,7 +1,7 @@
 // The two messages that cross the network.
 import ./subscription { Change, Reason }
 
-pub type Subscriber = distinct Int
+pub type Subscriber = distinct Int where it >= 1
 
 // Counts one subscriber's requests. A resent request keeps its serial. The next change gets the
 // next serial, and so does a correction, so one serial always stands for one and the same entry.

@@ -26,6 +26,8 @@ pub fn Outbox.awaits(self, serial: Serial) -> Bool {
 pub fn Outbox.apply(edit self, update: Update) {
   require update is :add(_) or not @queue.is_empty()
 
+  claim is_updated(old self, update, self)
+
   match update {
     :add(entry) => {
       @queue.push_back(entry)
@@ -47,4 +49,25 @@ pub fn Outbox.apply(edit self, update: Update) {
 fn Outbox.next_request(edit self) {
   @serial += 1
   @hold = none
+}
+
+pub spec fn is_updated(before: Outbox, update: Update, after: Outbox) -> Bool {
+  (had, queue) = (before.queue.items(), after.queue.items())
+  match update {
+    :add(entry) =>
+      queue == had + [entry] and after.serial == before.serial and after.hold == before.hold
+    :hold(reason) => queue == had and after.serial == before.serial and after.hold == reason
+    :acknowledge | :resolve(:withdraw) => {
+      had.size > 0
+        and queue == had[1..]
+        and after.serial == before.serial + 1
+        and after.hold is none
+    }
+    :resolve(:correct(change)) => {
+      had.size > 0
+        and queue == had.with_item_at(0, Entry { number: had[0].number, change })
+        and after.serial == before.serial + 1
+        and after.hold is none
+    }
+  }
 }

@@ -31,7 +31,5 @@ pub fn Scenario.has_faults_at(self, now: Duration) -> Bool { now < @duration }
 
 // Subscribers and publishers are both numbered from 1, and subscribers are dealt out in turn.
 pub fn Scenario.publisher_of(self, subscriber: Subscriber) -> Int {
-  require Int(subscriber) >= 1
-
   (Int(subscriber) - 1) % @publishers + 1
 }

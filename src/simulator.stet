@@ -1,13 +1,15 @@
 // Runs the nodes' rules on simulated machines. It uses no real clock and no outside randomness, so
 // a scenario and a seed decide the whole run.
+part progress
+
 import random { Rng }
 import ./agenda { Agenda }
 import ./disks { Disks, spares_all, spares_others }
 import ./events { CrashPoint, Event, Message, Node }
 import ./house { Account }
-import ./messages { Request, Subscriber }
+import ./messages { Reply, Request, Subscriber }
 import ./network
-import ./outbox { Outbox, Update }
+import ./outbox { Outbox, Update, is_updated }
 import ./people
 import ./publisher { Decision, Timer }
 import ./scenario { Scenario }
@@ -95,6 +97,16 @@ fn Simulator.handle(edit self, take happening: Happening) {
     :crash(_) | :restart(_) => spares_all(old @disks, @disks)
   }
 
+  // A node that's working does its part at once, whoever else is held.
+  claim match happening {
+    :call(subscriber) => takes_call(old self, self, subscriber)
+    :clerk_visit(subscriber) => releases_hold(old self, self, subscriber)
+    :timer(timer, crashes_so_far) => resends(old self, self, timer, crashes_so_far)
+    :arrival(:request(request)) => answers_request(old self, self, request)
+    :arrival(:reply(reply)) => takes_verdict(old self, self, reply)
+    :crash(_) | :restart(_) => true
+  }
+
   match happening {
     :call(subscriber) => @take_call(subscriber)
     :clerk_visit(subscriber) => @visit(subscriber)
@@ -107,6 +119,7 @@ fn Simulator.handle(edit self, take happening: Happening) {
 
 // A subscriber calls their publisher to make a change.
 fn Simulator.take_call(edit self, subscriber: Subscriber) {
+  claim takes_call(old self, self, subscriber)
   claim spares_others(old @disks, @disks, subscriber)
 
   @disks.enroll(@scenario.publisher_of(subscriber), subscriber)
@@ -126,6 +139,7 @@ fn Simulator.take_call(edit self, subscriber: Subscriber) {
 
 // A clerk comes to the publisher to look at a held change.
 fn Simulator.visit(edit self, subscriber: Subscriber) {
+  claim releases_hold(old self, self, subscriber)
   claim spares_others(old @disks, @disks, subscriber)
 
   outbox = @outbox(subscriber)
@@ -139,6 +153,7 @@ fn Simulator.visit(edit self, subscriber: Subscriber) {
 }
 
 fn Simulator.fire(edit self, timer: Timer, crashes_so_far: Int) {
+  claim resends(old self, self, timer, crashes_so_far)
   claim spares_others(old @disks, @disks, timer.subscriber)
 
   // A timer doesn't survive a crash.
@@ -167,12 +182,15 @@ fn Simulator.run_publisher(
 ) -> ignorable Bool {
   claim spares_others(old @disks, @disks, subscriber)
   claim if effects.all(effect => effect is not :save(_)) { identical(@disks, old @disks) }
+  claim has_carried_out(old self, self, subscriber, effects, effects.size)
 
   node = @node_of(subscriber)
   if not @machine(node).is_up { return false }
   crash_after = @choose_crash(node, effects.size)
   var has_saved = false
-  for effect in effects[..crash_after else effects.size] {
+  for at, effect in effects[..crash_after else effects.size] {
+    invariant has_carried_out(old self, self, subscriber, effects, at)
+
     match effect {
       :save(update) => {
         @save_outbox(subscriber, update)
@@ -199,12 +217,20 @@ fn Simulator.save_outbox(edit self, subscriber: Subscriber, update: Update) {
 }
 
 fn Simulator.run_house(edit self, request: Request) {
+  claim answers_request(old self, self, request)
   claim spares_others(old @disks, @disks, request.subscriber)
 
   effects = house.receive(@disks.account(request.subscriber), request)
   crash_after = @choose_crash(:house, effects.size)
   var has_saved = false
-  for effect in effects[..crash_after else effects.size] {
+  for at, effect in effects[..crash_after else effects.size] {
+    invariant if (old self).is_working(:house) and at > 0 and effects[0] is :save(account) {
+      @disks.account(request.subscriber) == account
+    }
+
+    invariant if at == 0 or effects is [:send(_)] { identical(@disks, old @disks) }
+    invariant if at > 0 and effects[at - 1] is :send(reply) { @events.has(:sent(:reply(reply))) }
+
     match effect {
       :save(account) => {
         @events.push(:house_saved(request, account))
@@ -267,6 +293,8 @@ fn Simulator.restart(edit self, node: Node) {
 }
 
 fn Simulator.send(edit self, take message: Message) {
+  claim @events.has(:sent(message))
+
   @events.push(:sent(message))
   trips = network.trips(@scenario, @agenda.now, edit @rng)
   if trips.is_empty() { @events.push(:lost(message)) }
@@ -278,6 +306,8 @@ fn Simulator.send(edit self, take message: Message) {
 }
 
 fn Simulator.deliver(edit self, message: Message) {
+  claim if message is :request(request) { answers_request(old self, self, request) }
+  claim if message is :reply(reply) { takes_verdict(old self, self, reply) }
   claim spares_others(old @disks, @disks, message.subscriber())
 
   if not @machine(message.receiver(@scenario)).is_up {
