@@ -180,6 +180,8 @@ fn Simulator.run_publisher(
   subscriber: Subscriber,
   effects: [publisher.Effect],
 ) -> ignorable Bool {
+  proved require publisher.are_about(effects, subscriber, @outbox(subscriber))
+
   claim spares_others(old @disks, @disks, subscriber)
   claim if effects.all(effect => effect is not :save(_)) { identical(@disks, old @disks) }
   claim has_carried_out(old self, self, subscriber, effects, effects.size)
@@ -189,6 +191,7 @@ fn Simulator.run_publisher(
   crash_after = @choose_crash(node, effects.size)
   var has_saved = false
   for at, effect in effects[..crash_after else effects.size] {
+    invariant if at == 0 { identical(@disks, old @disks) }
     invariant has_carried_out(old self, self, subscriber, effects, at)
 
     match effect {
@@ -293,6 +296,11 @@ fn Simulator.restart(edit self, node: Node) {
 }
 
 fn Simulator.send(edit self, take message: Message) {
+  // A request carries the oldest change of the subscriber that it names, and never a held one.
+  proved require if message is :request(request) {
+    publisher.carries(request, @outbox(request.subscriber))
+  }
+
   claim @events.has(:sent(message))
 
   @events.push(:sent(message))
