@@ -1,7 +1,7 @@
 // What the nodes have saved. Their rules can see nothing else.
 import ./house { Account }
 import ./messages { Subscriber }
-import ./outbox { Outbox, Update, is_updated }
+import ./outbox { Outbox, Update, can_update, is_updated }
 
 pub data Disks {
   outboxes: Map<Int, Map<Subscriber, Outbox>> = Map(),  // By publisher.
@@ -19,6 +19,15 @@ pub fn Disks.account(self, subscriber: Subscriber) -> read Account {
   @accounts.get(subscriber) else empty_account
 }
 
+// Those whose outboxes the publisher goes through when it restarts.
+pub fn Disks.enrolled(self, publisher: Int) -> List<Subscriber> {
+  claim every subscriber: Subscriber {
+    @outbox(publisher, subscriber).queue.is_empty() or result.has(subscriber)
+  }
+
+  @outboxes.get(publisher)?.keys() else []
+}
+
 // Lists the subscriber at the publisher, if they're new to it.
 pub fn Disks.enroll(edit self, publisher: Int, subscriber: Subscriber) {
   claim spares_all(old self, self)
@@ -27,6 +36,8 @@ pub fn Disks.enroll(edit self, publisher: Int, subscriber: Subscriber) {
 }
 
 pub fn Disks.save_outbox(edit self, publisher: Int, subscriber: Subscriber, update: Update) {
+  proved require can_update(@outbox(publisher, subscriber), update)
+
   claim is_updated((old self).outbox(publisher, subscriber), update, @outbox(publisher, subscriber))
   claim spares_others(old self, self, subscriber)
 

@@ -13,4 +13,5 @@ test "a save is found under its own publisher and subscriber, and nowhere else" 
   expect disks.outbox(1, ann).queue.into_list() == [entry] and disks.account(ann).judged == 1
   expect disks.outbox(1, bob) == Outbox() and disks.outbox(2, ann) == Outbox()
   expect disks.account(bob) == Account {}
+  expect disks.enrolled(1).has(ann) and disks.enrolled(2).is_empty()
 }

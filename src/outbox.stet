@@ -9,6 +9,7 @@ pub type Outbox {
   pub readonly serial: Serial = 1,             // The serial that the oldest change is sent with.
   pub readonly hold: Reason? = none,           // Why the oldest change was rejected, if it was.
 }
+  claim @hold is none or not @queue.is_empty()
 
 // What a clerk decides to do with a rejected change.
 pub type Resolution = correct(Change) | withdraw
@@ -34,18 +35,18 @@ pub fn Outbox.apply(edit self, update: Update) {
       @made = entry.number
     }
     :acknowledge | :resolve(:withdraw) => {
-      @queue.pop_front()
       @next_request()
+      @queue.pop_front()
     }
     :hold(reason) => @hold = reason
     :resolve(:correct(change)) => {
-      @queue.set(0, Entry { number: @queue[0].number, change })
       @next_request()
+      @queue.set(0, Entry { number: @queue[0].number, change })
     }
   }
 }
 
-// A different entry is at the front, so replies about the old one must no longer match.
+// A different entry is coming to the front, so replies about the old one must no longer match.
 fn Outbox.next_request(edit self) {
   @serial += 1
   @hold = none
@@ -70,4 +71,8 @@ pub spec fn is_updated(before: Outbox, update: Update, after: Outbox) -> Bool {
         and after.hold is none
     }
   }
+}
+
+pub spec fn can_update(outbox: Outbox, update: Update) -> Bool {
+  update is :add(_) or not outbox.queue.is_empty()
 }

@@ -3,7 +3,7 @@
 //
 // Only `on_timer` sends, and it sends what the outbox holds. So nothing is sent before it's saved.
 import ./messages { Entry, Reply, Request, Serial, Subscriber }
-import ./outbox { Outbox, Resolution, Update }
+import ./outbox { Outbox, Resolution, Update, can_update }
 import ./subscription { Change }
 
 pub const first_wait = 250ms
@@ -73,11 +73,11 @@ fn send_now(subscriber: Subscriber, serial: Serial) -> Effect {
 }
 
 // Each timer and request names this subscriber, and a request carries their oldest change. A step
-// that sends does so first, so the outbox is still as it was.
+// that saves or sends does so first, so the outbox is still as it was.
 pub spec fn are_about(effects: [Effect], subscriber: Subscriber, outbox: Outbox) -> Bool {
   every at, effect in effects {
     match effect {
-      :save(_) => true
+      :save(update) => at == 0 and can_update(outbox, update)
       :set_timer(timer) => timer.subscriber == subscriber
       :send(request) => at == 0 and request.subscriber == subscriber and carries(request, outbox)
     }

@@ -9,7 +9,7 @@ import ./events { CrashPoint, Event, Message, Node }
 import ./house { Account }
 import ./messages { Reply, Request, Subscriber }
 import ./network
-import ./outbox { Outbox, Update, is_updated }
+import ./outbox { Outbox, Update, can_update, is_updated }
 import ./people
 import ./publisher { Decision, Timer }
 import ./scenario { Scenario }
@@ -209,6 +209,8 @@ fn Simulator.run_publisher(
 }
 
 fn Simulator.save_outbox(edit self, subscriber: Subscriber, update: Update) {
+  proved require can_update(@outbox(subscriber), update)
+
   @events.push(:publisher_saved(subscriber, update))
   if @disk_keeps_save(@node_of(subscriber), subscriber) {
     @disks.save_outbox(@scenario.publisher_of(subscriber), subscriber, update)
@@ -290,7 +292,7 @@ fn Simulator.restart(edit self, node: Node) {
   @last_progress = @agenda.now
   @events.push(:restarted(node))
   :publisher(number) = node else return
-  for subscriber in @disks.outboxes[number].keys() {
+  for subscriber in @disks.enrolled(number) {
     @run_publisher(subscriber, publisher.on_restart(subscriber, @outbox(subscriber)))
   }
 }
