@@ -1,20 +1,27 @@
-// The proof of the protocol. It joins the real rules of a publisher and of the house, for one
-// subscriber, and lets an adversary choose every step. The command doesn't use this module.
+// The proof of the protocol. It joins the real rules and disks of the house and of any number of
+// publishers and subscribers, and lets an adversary choose every step. The command doesn't use this
+// module.
+//
+// The claims are about one watched subscriber. That can be anyone, and the nodes aren't told who it
+// is, so the claims hold for everyone.
 //
 // The network here keeps every message that was ever sent, and may deliver any of them at any time,
-// as often as it likes, or never. That covers loss, delay, reordering and repeats.
+// as often as it likes, or never. That covers loss, delay, reordering and repeats. A message or a
+// timer finds its outbox or account only by the subscriber that it names.
 must only panic explicitly
 
+import ./disks { Disks }
 import ./house { Account }
 import ./messages { Reply, Request, Subscriber }
-import ./outbox { Outbox }
+import ./outbox { Outbox, can_update }
 import ./publisher { Decision, Timer }
+import ./scenario { Scenario }
 import ./subscription { Change, Subscription, changed, is_valid }
 
 // A step that names a timer or a message does so by its position, and does nothing if there's none.
 pub type Step =
-  | make(Change)
-  | decide(Decision)
+  | make(Subscriber, Change)
+  | decide(Subscriber, Decision)
   | fire_timer(Size)
   | deliver_request(Size)
   | deliver_reply(Size)
@@ -23,32 +30,40 @@ pub type Step =
 pub type Crash = no_crash | before_effects | between_effects | after_effects
 
 type State {
-  subscriber: Subscriber,
-  outbox: Outbox,
-  account: Account = Account {},
+  scenario: Scenario,  // This only says which publisher each subscriber belongs to.
+  disks: Disks = Disks {},
   timers: List<Timer> = [],
   requests: List<Request> = [],
   replies: List<Reply> = [],
-  // The nodes never see these two histories.
-  made: List<Change> = [],     // The subscriber's changes, in order, as the clerk has left them.
-  applied: List<Change> = [],  // The changes that took effect at the house, in order.
+  // The nodes never see who's watched, or that subscriber's two histories.
+  watched: Subscriber,
+  made: List<Change> = [],     // Their changes, in order, as the clerk has left them.
+  applied: List<Change> = [],  // Their changes that took effect at the house, in order.
 }
+
+fn State.outbox_of(self, subscriber: Subscriber) -> read Outbox {
+  @disks.outbox(@scenario.publisher_of(subscriber), subscriber)
+}
+
+fn State.outbox(self) -> read Outbox { @outbox_of(@watched) }
+
+fn State.account(self) -> read Account { @disks.account(@watched) }
 
 pub type Protocol { state: State }
   // Each change takes effect at most once, in order, and none is skipped.
   claim @state.applied.is_prefix_of(@state.made)
   // No change leaves the outbox without taking effect, unless a clerk withdraws it.
-  claim if @state.outbox.queue.is_empty() { @state.applied == @state.made }
+  claim if @state.outbox().queue.is_empty() { @state.applied == @state.made }
   // Each change that took effect was valid, and the record is exactly what they lead to.
-  claim replay(@state.applied) == @state.account.record
+  claim replay(@state.applied) == @state.account().record
   // A change is held for a clerk only if it's next in line, and is invalid.
-  claim if @state.outbox.hold is not none { next_is_invalid(@state) }
+  claim if @state.outbox().hold is not none { next_is_invalid(@state) }
   // Any other change at the front of the outbox is going to be sent again.
   claim will_resend(@state)
   claim nodes_agree(@state), messages_agree(@state)
 
-pub fn Protocol.new(subscriber: Subscriber) -> Protocol {
-  Protocol { state: State { subscriber, outbox: Outbox() } }
+pub fn Protocol.new(scenario: Scenario, watched: Subscriber) -> Protocol {
+  Protocol { state: State { scenario, watched } }
 }
 
 pub fn Protocol.take_step(edit self, step: Step, crash: Crash) {
@@ -61,64 +76,98 @@ pub fn Protocol.take_step(edit self, step: Step, crash: Crash) {
 
   edit state = @state
   match step {
-    :make(change) => {
-      state.run_publisher(publisher.on_change(state.subscriber, state.outbox, change), crash)
+    :make(subscriber, change) => {
+      effects = publisher.on_change(subscriber, state.outbox_of(subscriber), change)
+      state.run_publisher(subscriber, effects, crash)
     }
-    :decide(decision) => {
-      state.run_publisher(publisher.on_decision(state.subscriber, state.outbox, decision), crash)
+    :decide(subscriber, decision) => {
+      effects = publisher.on_decision(subscriber, state.outbox_of(subscriber), decision)
+      state.run_publisher(subscriber, effects, crash)
     }
     :fire_timer(at) => if at < state.timers.size {
       timer = state.timers.remove(at)
-      state.run_publisher(publisher.on_timer(state.outbox, timer), crash)
+      effects = publisher.on_timer(state.outbox_of(timer.subscriber), timer)
+      state.run_publisher(timer.subscriber, effects, crash)
     }
     :deliver_request(at) => if at < state.requests.size {
       state.run_house(state.requests[at], crash)
     }
     :deliver_reply(at) => if at < state.replies.size {
-      state.run_publisher(publisher.on_reply(state.outbox, state.replies[at]), crash)
+      reply = state.replies[at]
+      effects = publisher.on_reply(state.outbox_of(reply.subscriber), reply)
+      state.run_publisher(reply.subscriber, effects, crash)
     }
   }
 }
 
-// Whatever has gone before, one request and one reply that get through are enough to settle the
-// oldest change, or to hold it for a clerk.
+// Whatever has gone before, and whoever else is held, one request and one reply that get through
+// are enough to settle the oldest change, or to hold it for a clerk.
 pub fn Protocol.round_trip(edit self) {
-  require @state.outbox.awaits(@state.outbox.serial)
+  require @state.outbox().awaits(@state.outbox().serial)
 
   claim @state.made == old @state.made
-  claim @state.outbox.hold is not none
-    or @state.outbox.queue.size == old @state.outbox.queue.size - 1
+  claim @state.outbox().hold is not none
+    or @state.outbox().queue.size == (old @state).outbox().queue.size - 1
 
-  timer = @state.timers.find_where(timer => timer.serial == @state.outbox.serial)
+  timer = @state.timers.find_where(timer => @state.is_resent_by(timer))
   prove timer is not none  // So the panic below can't happen.
   @take_step(:fire_timer(timer else panic("`will_resend` says that there's a timer")), :no_crash)
   @take_step(:deliver_request(@state.requests.size - 1), :no_crash)
   @take_step(:deliver_reply(@state.replies.size - 1), :no_crash)
 }
 
-fn State.run_publisher(edit self, effects: [publisher.Effect], crash: Crash) {
-  proved require effects is [] | [_] | [_, :send(_) | :set_timer(_)]
-  proved require effects.size == 0 or is_possible(self, effects[0])
-
-  if effects.size > 0 and crash is not :before_effects { @publisher_does(effects[0]) }
-  if effects.size > 1 and crash is :no_crash | :after_effects { @publisher_does(effects[1]) }
-  if crash is :no_crash { return }
-
-  // A restart that itself crashes is the same as one restart, since it only sets timers.
-  @timers.clear()
-  restart = publisher.on_restart(@subscriber, @outbox)
-  prove restart is [] | [:set_timer(_)]  // So the next line leaves out no effect.
-  if restart is [:set_timer(timer)] { @timers.push(timer) }
+fn State.is_resent_by(self, timer: Timer) -> Bool {
+  timer.subscriber == @watched and timer.serial == @outbox().serial
 }
 
-fn State.publisher_does(edit self, effect: publisher.Effect) {
-  proved require is_possible(self, effect)
+fn State.run_publisher(
+  edit self,
+  subscriber: Subscriber,
+  effects: [publisher.Effect],
+  crash: Crash,
+) {
+  proved require effects is [] | [_] | [_, :send(_) | :set_timer(_)]
+  proved require effects.size == 0 or is_possible(self, subscriber, effects[0])
+
+  if effects.size > 0 and crash is not :before_effects { @publisher_does(subscriber, effects[0]) }
+  if effects.size > 1 and crash is :no_crash | :after_effects {
+    @publisher_does(subscriber, effects[1])
+  }
+
+  if crash is not :no_crash { @restart(@scenario.publisher_of(subscriber)) }
+}
+
+// A crash in one subscriber's step costs the publisher all of its subscribers' timers. A restart
+// that itself crashes is the same as one restart, since it only sets timers.
+fn State.restart(edit self, number: Int) {
+  claim identical(self, State { ..old self, timers: @timers })
+  claim if number == @scenario.publisher_of(@watched) or will_resend(old self) { will_resend(self) }
+
+  @timers.retain(timer => @scenario.publisher_of(timer.subscriber) != number)
+  enrolled = @disks.enrolled(number)
+  for at, subscriber in enrolled {
+    invariant identical(self, State { ..old self, timers: @timers })
+    invariant if number == @scenario.publisher_of(@watched) {
+      if enrolled[..at].has(@watched) { will_resend(self) }
+    } else {
+      if will_resend(old self) { will_resend(self) }
+    }
+
+    effects = publisher.on_restart(subscriber, @outbox_of(subscriber))
+    prove effects is [] | [:set_timer(_)]  // So the next line leaves out no effect.
+    if effects is [:set_timer(timer)] { @timers.push(timer) }
+  }
+}
+
+fn State.publisher_does(edit self, subscriber: Subscriber, effect: publisher.Effect) {
+  proved require is_possible(self, subscriber, effect)
 
   match effect {
     :send(request) => @requests.push(request)
     :set_timer(timer) => @timers.push(timer)
     :save(update) => {
-      @outbox.apply(update)
+      @disks.save_outbox(@scenario.publisher_of(subscriber), subscriber, update)
+      if subscriber != @watched { return }
       match update {
         :add(entry) => @made.push(entry.change)
         :resolve(:correct(change)) => @made[@applied.size] = change
@@ -130,7 +179,7 @@ fn State.publisher_does(edit self, effect: publisher.Effect) {
 }
 
 fn State.run_house(edit self, request: Request, crash: Crash) {
-  effects = house.receive(@account, request)
+  effects = house.receive(@disks.account(request.subscriber), request)
   prove effects.size <= 2  // So the next lines leave out no effect.
   if effects.size > 0 and crash is not :before_effects { @house_does(request, effects[0]) }
   if effects.size > 1 and crash is :no_crash | :after_effects { @house_does(request, effects[1]) }
@@ -140,8 +189,10 @@ fn State.house_does(edit self, request: Request, effect: house.Effect) {
   match effect {
     :send(reply) => @replies.push(reply)
     :save(account) => {
-      @account = account
-      if account.verdict is :applied { @applied.push(request.entry.change) }
+      @disks.save_account(request.subscriber, account)
+      if request.subscriber == @watched and account.verdict is :applied {
+        @applied.push(request.entry.change)
+      }
     }
   }
 }
@@ -149,9 +200,11 @@ fn State.house_does(edit self, request: Request, effect: house.Effect) {
 // A new change goes last. A clerk's decision about the held change replaces or removes it.
 spec fn made_after(state: State, step: Step) -> [Change] {
   match step {
-    :make(change) => state.made + [change]
-    :decide(decision)
-        if state.outbox.hold is not none and decision.serial == state.outbox.serial => {
+    :make(subscriber, change) if subscriber == state.watched => state.made + [change]
+    :decide(subscriber, decision)
+        if subscriber == state.watched
+          and state.outbox().hold is not none
+          and decision.serial == state.outbox().serial => {
       match decision.resolution {
         :correct(change) => state.made.with_item_at(state.applied.size, change)
         :withdraw => state.made.without(state.applied.size)
@@ -161,12 +214,12 @@ spec fn made_after(state: State, step: Step) -> [Change] {
   }
 }
 
-spec fn is_possible(state: State, effect: publisher.Effect) -> Bool {
-  match effect {
-    :save(:add(_)) | :send(_) | :set_timer(_) => true
-    :save(:acknowledge | :hold(_)) => not state.outbox.queue.is_empty()
-    :save(:resolve(_)) => not state.outbox.queue.is_empty() and state.applied.size < state.made.size
-  }
+spec fn is_possible(state: State, subscriber: Subscriber, effect: publisher.Effect) -> Bool {
+  :save(update) = effect else return true
+  can_update(state.outbox_of(subscriber), update)
+    and (subscriber != state.watched
+      or update is not :resolve(_)
+      or state.applied.size < state.made.size)
 }
 
 // The record that these changes lead to, or none if one of them is invalid in its turn.
@@ -178,40 +231,43 @@ spec fn replay(changes: [Change]) -> Subscription? {
 
 spec fn next_is_invalid(state: State) -> Bool {
   state.applied.size < state.made.size
-    and not is_valid(state.account.record, state.made[state.applied.size])
+    and not is_valid(state.account().record, state.made[state.applied.size])
 }
 
 spec fn will_resend(state: State) -> Bool {
-  state.outbox.queue.is_empty()
-    or state.outbox.hold is not none
-    or any timer in state.timers { timer.serial == state.outbox.serial }
+  state.outbox().queue.is_empty()
+    or state.outbox().hold is not none
+    or any timer in state.timers { state.is_resent_by(timer) }
 }
 
 // The house is one request behind the outbox, or has judged the change at its front. The outbox
 // holds the changes that haven't taken effect, and perhaps one that isn't acknowledged yet.
 spec fn nodes_agree(state: State) -> Bool {
-  queue = state.outbox.queue.items()
-  is_judged = state.account.judged == state.outbox.serial
-  is_rejected = is_judged and state.account.verdict is :rejected(_)
+  queue = state.outbox().queue.items()
+  is_judged = state.account().judged == state.outbox().serial
+  is_rejected = is_judged and state.account().verdict is :rejected(_)
   settled = state.applied.size - if is_judged and not is_rejected { 1 } else { 0 }
 
-  (if is_judged { queue.size > 0 } else { state.account.judged == state.outbox.serial - 1 })
-    and (state.outbox.hold is none or is_rejected)
+  (if is_judged { queue.size > 0 } else { state.account().judged == state.outbox().serial - 1 })
+    and (state.outbox().hold is none or is_rejected)
     and (not is_rejected or next_is_invalid(state))
     and settled >= 0
     and state.made.size == settled + queue.size
     and every at in 0..queue.size { queue[at].change == state.made[settled + at] }
 }
 
-// Every message is either out of date, or says just what its sender has saved.
+// Every message that names the watched subscriber is either out of date, or says just what its
+// sender has saved.
 spec fn messages_agree(state: State) -> Bool {
-  queue = state.outbox.queue.items()
+  queue = state.outbox().queue.items()
   (every request in state.requests {
-    request.serial < state.outbox.serial
-      or (request.serial == state.outbox.serial and queue.size > 0 and request.entry == queue[0])
+    request.subscriber != state.watched
+      or request.serial < state.outbox().serial
+      or (request.serial == state.outbox().serial and queue.size > 0 and request.entry == queue[0])
   })
     and every reply in state.replies {
-      reply.serial < state.account.judged
-        or (reply.serial == state.account.judged and reply.verdict == state.account.verdict)
+      reply.subscriber != state.watched
+        or reply.serial < state.account().judged
+        or (reply.serial == state.account().judged and reply.verdict == state.account().verdict)
     }
 }
