@@ -1,7 +1,7 @@
 // The rules of the fulfillment house. They look only at what the house has saved, and return the
 // effects to carry out, in order. The house may crash between any two effects.
 import ./messages { Reply, Request, Verdict }
-import ./subscription { Subscription, changed, is_valid, judge }
+import ./subscription { Subscription, changed, is_true_of, is_valid, judge }
 
 // All that the house saves for one subscriber. The record and the serial that led to it are saved
 // as one row, so that no crash can keep one without the other.
@@ -47,12 +47,15 @@ fn reply_to(request: Request, verdict: Verdict) -> Reply {
   Reply { subscriber: request.subscriber, serial: request.serial, verdict }
 }
 
-// A valid change is applied, and any other is rejected and leaves the record as it was.
+// A valid change is applied, and any other is rejected, for a true reason, and leaves the record as
+// it was.
 pub spec fn follows(record: Subscription, request: Request, next: Account) -> Bool {
   if is_valid(record, request.entry.change) {
     next.verdict is :applied and next.record == changed(record, request.entry.change)
   } else {
-    next.verdict is :rejected(_) and next.record == record
+    next.verdict is :rejected(reason)
+      and is_true_of(reason, record, request.entry.change)
+      and next.record == record
   }
 }
 

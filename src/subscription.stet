@@ -19,6 +19,7 @@ pub type Judgment = valid(Subscription) | invalid(Reason)
 pub fn judge(record: Subscription, change: Change) -> Judgment {
   claim (result is :valid(_)) == is_valid(record, change)
   claim if result is :valid(next) { next == changed(record, change) }
+  claim if result is :invalid(reason) { is_true_of(reason, record, change) }
 
   // Issues are never sent to a blank address.
   claim if result is :valid(:active(address)) { not address.is_blank() }
@@ -55,5 +56,15 @@ pub spec fn changed(record: Subscription, change: Change) -> Subscription {
     :start(address) => :active(address)
     :suspend => if record is :active(address) { :suspended(address) } else { record }
     :move(address) => if record is :active(_) { :active(address) } else { :suspended(address) }
+  }
+}
+
+// A clerk acts on the reason, so it mustn't mislead.
+pub spec fn is_true_of(reason: Reason, record: Subscription, change: Change) -> Bool {
+  match reason {
+    :never_started => record is :not_started and change is not :start(_)
+    :already_active => record is :active(_) and change is :start(_)
+    :already_suspended => record is :suspended(_) and change is :suspend
+    :blank_address => change is :start(address) | :move(address) and address.is_blank()
   }
 }
