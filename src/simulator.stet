@@ -53,8 +53,10 @@ type Simulator {
   events: List<Event> = [],                        // Those that haven't been reported yet.
 }
 
-// Runs until nothing is left to happen, and reports each event with its time.
-pub fn run<E>(scenario: Scenario, seed: Int, report: fn(Duration, Event) fails E) -> Disks {
+// Runs until nothing is left to happen, and reports each event with its time. It may use no
+// port, so a real clock or outside randomness in a run wouldn't compile.
+pub fn run<E>(scenario: Scenario, seed: Int, report: fn(Duration, Event) fails E) -> Disks
+    uses nothing {
   var simulator = Simulator { scenario, rng: random.new(seed) }
   simulator.plan()
   while simulator.agenda.next() is some(happening) {
