@@ -72,6 +72,14 @@ test "a broken rule is named, and the exit code is 1" with scenarios {
   })
 }
 
+test "a loss that shows only at the end is caught, whichever events are printed" with scenarios {
+  with_tool(() => {
+    options = "--subscribers 50 --changes 1 --dropped-saves 100"
+    result = run_command("{options} {each("", "--trace", "--follow 1", "--follow 2")}")
+    expect result.exit_code == 1 and result.stdout.ends_with(": change #1 never took effect\n")
+  })
+}
+
 test "--runs adds up several seeds" with scenarios {
   with_tool(() => {
     result = run_command("--seed 5 --runs 3 --changes 10 --mistakes 0")
