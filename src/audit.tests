@@ -157,12 +157,15 @@ test "it catches a node that doesn't judge, reply or save the verdict, or that d
 }
 
 test "it catches a node that acts for the wrong subscriber or request" {
+  bobs = Request { ..request(1, start), subscriber: bob }
   (step, wrong) = each(
+    (3, Event.house_saved(bobs, Account { record: started })),
     (4, Event.sent(reply(bob, 1))),
     (4, Event.sent(reply(ann, 2))),
     (6, Event.publisher_saved(bob, :acknowledge)),
   )
-  expect audited(smooth[..step] + [wrong]) fails Violation { rule: :others_flow, .. }
+  events = [Event.publisher_saved(bob, :add(bobs.entry))] + smooth[..step] + [wrong]
+  expect audited(events) fails Violation { rule: :others_flow, .. }
 }
 
 test "a crash excuses the node that crashed, and no other" {
@@ -261,6 +264,13 @@ test "only a node that's down may miss a message" {
     [sent, :crashed(:house, :after_acting), :crashed(:publisher(2), :after_acting), missed],
   )
   expect audited(events) fails Violation { rule: :others_flow, .. }
+}
+
+test "a change that a disk dropped is reported as lost, and not as held up" {
+  var audit = audited([made(1, start), :save_dropped(:publisher(1), ann)])
+  audit.watch(1m, :crashed(:publisher(1), :after_acting))
+  audit.watch(1m, :restarted(:publisher(1)))
+  expect audit.finish(Disks {}) fails Violation { rule: :none_lost, .. }
 }
 
 test "a run with lying disks ends, and the audit catches its lost and repeated changes" {
