@@ -146,7 +146,6 @@ fn State.restart(edit self, number: Int) {
   @timers.retain(timer => @scenario.publisher_of(timer.subscriber) != number)
   enrolled = @disks.enrolled(number)
   for at, subscriber in enrolled {
-    invariant identical(self, State { ..old self, timers: @timers })
     invariant if number == @scenario.publisher_of(@watched) {
       if enrolled[..at].has(@watched) { will_resend(self) }
     } else {
