@@ -1,4 +1,6 @@
 // What the nodes have saved. Their rules can see nothing else.
+must only panic explicitly
+
 import ./house { Account }
 import ./messages { Subscriber }
 import ./outbox { Outbox, Update, can_update, is_updated }
