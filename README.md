@@ -70,12 +70,14 @@ correction:
 
 The nodes' rules are in src/publisher.stet, src/outbox.stet, src/house.stet and
 src/subscription.stet. They see only what's saved, and return a list of effects, which
-src/simulator.stet may cut short with a crash. src/audit.stet checks a run with books of its own.
+src/simulator.stet may cut short with a crash. What they save is in src/disks.stet. src/audit.stet
+checks a run with books of its own, and in src/flow.stet it follows each change from node to node.
 
 ## What's proved
-src/protocol.stet runs those same rules for one subscriber, with any loss, delay and repetition of
-messages, and crashes before, between or after a step's effects. It assumes that a save is atomic
-and durable, and that messages aren't altered. For every such run:
+**The protocol.** src/protocol.stet runs those same rules and disks for any number of subscribers
+and publishers on one network. It allows any loss, delay and repetition of messages, and crashes
+before, between or after a step's effects. It assumes that a save is atomic and durable, and that
+messages aren't altered. For every such run, and for each subscriber, whatever the others do:
 
 - The changes that have taken effect are the subscriber's first changes, as the clerk left them, in
   order, with none skipped or repeated. If the outbox is empty, they're all of them.
@@ -85,14 +87,37 @@ and durable, and that messages aren't altered. For every such run:
 - An outbox with changes and no hold always has a timer set to send the oldest. One request and one
   reply that get through are then enough to settle that change, or to hold it if it's invalid.
 
-The house is also proved to accept exactly the valid changes, never to mail to a blank address, and
-never to end a suspension without a start.
+That proof has no clock, so it doesn't say when a timer fires or a message gets through.
+
+**The simulator's steps.** These are proved of the code that the command runs, one step at a time:
+
+- A step for one subscriber leaves everyone else's outbox and record alone. A crash or a restart
+  changes nobody's.
+- Each request that's sent carries the oldest change in the outbox of the subscriber that it names,
+  and that outbox isn't held.
+- Whoever else is held, a node does its part within the step, if it's up, isn't about to crash and
+  has an honest disk. The house judges the next request against that subscriber's record, and
+  answers it or a repeat of it. A publisher adds a caller's change to the outbox, saves the verdict
+  that it's waiting for, lifts a hold when a clerk visits, and resends when a live timer fires.
+
+These stop at the simulator's agenda. That timers, arrivals and visits are put on it, and come off
+it on time, is only tested.
+
+**The rules by themselves.** The house accepts exactly the valid changes, and gives a true reason
+for each rejection. It never mails to a blank address, and never ends a suspension without a start.
+A timer that sends a request asks for another, 250 ms to 8 s later, to send it again.
+
+The compiler also checks that the simulator uses no real clock and no outside randomness.
+
+## What's checked on every run
+The audit checks the six rules above, with all the subscribers and publishers together. For the
+last one, it checks each wait that NOTES.md lists under "keep flowing". It can't see a call or a
+clerk's visit that's turned away, and it accepts any resend that comes within 8 s.
 
 ## What's only tested
-The audit checks the six rules above on every run, with all the subscribers and publishers
-together, and the tests give it wrong runs to catch. These have no proof:
-
-- that subscribers are kept apart, so that messages reach the right outbox and account, and one
-  subscriber's hold doesn't delay another
-- the retry timing, and the reason that's given for a rejection
-- the simulator, that its runs repeat, the audit itself, and the printed report
+- That a whole run is the same, event for event, with and without other subscribers' holds. This
+  covers waits that the audit and the proofs can't see.
+- That the simulator as a whole behaves like the proved protocol: its agenda, its network, its
+  crashes, and the timers that it sets after a restart.
+- That the wait between resends doubles, and that runs repeat.
+- The audit itself, which the tests give wrong runs to catch, and the printed report.
