@@ -273,6 +273,12 @@ test "a change that a disk dropped is reported as lost, and not as held up" {
   expect audit.finish(Disks {}) fails Violation { rule: :none_lost, .. }
 }
 
+test "a house that forgot a rejection breaks no rule by rejecting that change again" {
+  forgotten = [made(1, move), rejected(1, move), Event.save_dropped(:house, ann)]
+  meanwhile: List<Event> = each([], [withdrawn], [corrected(start)])
+  _ = audited(forgotten + meanwhile + [rejected(1, move)])
+}
+
 test "a run with lying disks ends, and the audit catches its lost and repeated changes" {
   scenario = Scenario { dropped_saves: 2 }
   var broken = Set<Rule>()
