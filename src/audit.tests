@@ -327,3 +327,67 @@ test "any scenario with honest disks passes, and saves every change that it was 
   audit.finish(disks)
   expect audit.ledgers.values().sum(ledger => ledger.made) == changes
 }
+
+// Whether anybody is the worse for a run. It goes by how the whole run turns out, and shares
+// nothing with the audit's books.
+fn does_harm(scenario: Scenario, seed: Int) -> Bool {
+  var events = List<Event>()
+  disks = simulator.run(scenario, seed, (_, event) => events.push(event))
+  List.filled_by(scenario.subscribers, at => Subscriber(at + 1)).any(subscriber => {
+    theirs = events.filter(event => event.subscriber() == subscriber)
+    var wanted = List<Change>(), done = List<Change>(), record = Subscription.not_started
+    for at, event in theirs {
+      match event {
+        :publisher_saved(_, :add(_) | :resolve(_))
+          if theirs.get(at + 1) is some(:save_dropped(_, _)) => return true
+        :publisher_saved(_, :add(entry)) => wanted.push(entry.change)
+        :publisher_saved(_, :resolve(:correct(change))) => wanted[done.size] = change
+        :publisher_saved(_, :resolve(:withdraw)) => _ = wanted.remove(done.size)
+        :house_saved(request, account) if account.verdict is :applied => {
+          if wanted.get(done.size) != request.entry.change { return true }
+          done.push(request.entry.change)
+          record = account.record
+        }
+        else => {}
+      }
+    }
+
+    outbox = disks.outbox(scenario.publisher_of(subscriber), subscriber)
+    left = outbox.queue.map(entry => entry.change)
+    wanted != done + left
+      or disks.account(subscriber).record != record
+      or not (left.is_empty() or (scenario.no_clerk and outbox.hold is not none))
+  })
+}
+
+test "with lying disks, the audit fails just the runs that did harm" (
+  first_seed: u32,
+  changes: Few,
+  rates: (Percent, Percent, Percent),
+  no_clerk: Bool,
+) {
+  (mistakes, loss, repeats) = rates
+  scenario = Scenario {
+    subscribers: 2,
+    changes,
+    mistakes,
+    loss,
+    repeats,
+    no_clerk,
+    duration: 20s,
+    crashes: 3,
+    delays: 30,
+    dropped_saves: 15,
+  }
+
+  for seed in Int(first_seed)..Int(first_seed) + 20 {
+    var audit = Audit(scenario), is_broken = false
+    audit.finish(
+      simulator.run(scenario, seed, (now, event) => audit.watch(now, event))
+    ) catch Violation(_) {
+      is_broken = true
+    }
+
+    expect is_broken == does_harm(scenario, seed)
+  }
+}
