@@ -44,8 +44,10 @@ SPEC.md leaves these open. Each has the answer that the program gives today.
   - Unless it crashes, the house at once judges the request and answers it, or a repeat of it, and
     the publisher at once saves the verdict.
   - Only held outboxes have anything left at the end.
-- Once a disk has dropped a save, the audit doesn't expect the nodes to act at once for that
-  subscriber. It reports the change that's lost or repeated, if there is one.
+- A dropped save breaks a rule only if it does harm: a change or a clerk's decision is lost, a
+  change is repeated or stuck, or a record ends up wrong. After one, the audit doesn't expect the
+  nodes to act at once for that subscriber, and the house may reject the same request again, which
+  counts as one rejection.
 - Changes may be left waiting at the end only with `--no-clerk`.
 - The audit stops at the first broken rule, and `--runs` stops at that seed. The counts cover
   everything up to there.

@@ -7,7 +7,7 @@ part flow
 import ./disks { Disks }
 import ./events { Event, Node }
 import ./house { Account }
-import ./messages { Entry, Serial, Subscriber }
+import ./messages { Entry, Request, Serial, Subscriber }
 import ./outbox { Update }
 import ./scenario { Scenario }
 import ./subscription { Change, Subscription }
@@ -30,8 +30,9 @@ type Ledger {
   owed: Deque<Entry> = Deque(),  // The changes that have yet to take effect, oldest first.
   withdrawn: Set<Int> = Set(),   // The numbers of the changes that a clerk withdrew.
   is_held: Bool = false,         // The oldest owed change was rejected, and no clerk has acted.
-  silent_since: Duration = 0s,   // When a request was last sent, or became due.
-  has_restarted: Bool = false,   // The publisher has restarted, and not yet resent.
+  last_rejected: Request? = none,
+  silent_since: Duration = 0s,  // When a request was last sent, or became due.
+  has_restarted: Bool = false,  // The publisher has restarted, and not yet resent.
   stage: Stage = :unsent,
   in_transit: Int = 0,  // How many copies of this subscriber's messages are on their way.
   record: Subscription = :not_started,
@@ -54,7 +55,7 @@ pub fn Audit.watch(edit self, now: Duration, event: Event) {
   edit ledger = @ledger(event.subscriber() else return)
   match event {
     :publisher_saved(_, update) => ledger.publisher_saved(now, update)
-    :house_saved(request, account) => ledger.judged(request.entry, account)
+    :house_saved(request, account) => ledger.judged(request, account)
     // No fault excuses a wrong save.
     :sent(_) | :lost(_) | :repeated(_) | :delayed(_, _) | :received(_) | :missed(_) => {}
     :save_dropped(_, _) | :crashed(_, _) | :restarted(_) => {}
@@ -119,7 +120,9 @@ fn Ledger.publisher_saved(edit self, now: Duration, update: Update) {
   }
 }
 
-fn Ledger.judged(edit self, entry: Entry, account: Account) {
+fn Ledger.judged(edit self, request: Request, account: Account) {
+  if @is_rejected_again(request, account) { return }
+  entry = request.entry
   @check_turn(entry)
   expected = record_after(@record, entry.change)
   if (account.verdict is :applied) != (expected is not none) {
@@ -131,11 +134,20 @@ fn Ledger.judged(edit self, entry: Entry, account: Account) {
     @owed.pop_front()
   } else {
     @is_held = true
+    @last_rejected = request
   }
 
   if account.record != @record {
     fail @violation(:right_record, "change #{entry.number} left the wrong record")
   }
+}
+
+// If its disk lied, the house may have forgotten a rejection. Making it again harms nobody.
+fn Ledger.is_rejected_again(self, request: Request, account: Account) -> Bool {
+  @stage is :unknown
+    and request == @last_rejected
+    and account.verdict is :rejected(_)
+    and account.record == @record
 }
 
 // The house may judge only the oldest change that's owed, as it stands now.

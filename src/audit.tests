@@ -1,6 +1,6 @@
 // An audit that passes everything would show nothing, so most of these give it a run that's wrong.
 import ./events { Message }
-import ./messages { Reply, Request }
+import ./messages { Reply }
 import ./outbox { Outbox }
 import ./scenario { Percent }
 import ./simulator
@@ -277,6 +277,19 @@ test "a house that forgot a rejection breaks no rule by rejecting that change ag
   forgotten = [made(1, move), rejected(1, move), Event.save_dropped(:house, ann)]
   meanwhile: List<Event> = each([], [withdrawn], [corrected(start)])
   _ = audited(forgotten + meanwhile + [rejected(1, move)])
+  expect audited(forgotten + meanwhile + [applied(1, move, moved)]) fails Violation {
+    rule: :held_up,
+    ..,
+  }
+}
+
+test "a correction that's just like the rejected change is held again, though a disk has lied" {
+  again = Event.house_saved(
+    Request { ..request(1, move), serial: 2 },
+    Account { verdict: :rejected(:never_started) },
+  )
+  first = [made(1, move), rejected(1, move), Event.save_dropped(:house, ann)]
+  _ = audited(first + [corrected(move), again, withdrawn])
 }
 
 test "a run with lying disks ends, and the audit catches its lost and repeated changes" {
@@ -335,17 +348,17 @@ fn does_harm(scenario: Scenario, seed: Int) -> Bool {
   disks = simulator.run(scenario, seed, (_, event) => events.push(event))
   List.filled_by(scenario.subscribers, at => Subscriber(at + 1)).any(subscriber => {
     theirs = events.filter(event => event.subscriber() == subscriber)
-    var wanted = List<Change>(), done = List<Change>(), record = Subscription.not_started
+    var wanted = List<Entry>(), done = List<Entry>(), record = Subscription.not_started
     for at, event in theirs {
       match event {
         :publisher_saved(_, :add(_) | :resolve(_))
           if theirs.get(at + 1) is some(:save_dropped(_, _)) => return true
-        :publisher_saved(_, :add(entry)) => wanted.push(entry.change)
-        :publisher_saved(_, :resolve(:correct(change))) => wanted[done.size] = change
+        :publisher_saved(_, :add(entry)) => wanted.push(entry)
+        :publisher_saved(_, :resolve(:correct(change))) => wanted[done.size].change = change
         :publisher_saved(_, :resolve(:withdraw)) => _ = wanted.remove(done.size)
         :house_saved(request, account) if account.verdict is :applied => {
-          if wanted.get(done.size) != request.entry.change { return true }
-          done.push(request.entry.change)
+          if wanted.get(done.size) != request.entry { return true }
+          done.push(request.entry)
           record = account.record
         }
         else => {}
@@ -353,7 +366,7 @@ fn does_harm(scenario: Scenario, seed: Int) -> Bool {
     }
 
     outbox = disks.outbox(scenario.publisher_of(subscriber), subscriber)
-    left = outbox.queue.map(entry => entry.change)
+    left = outbox.queue.into_list()
     wanted != done + left
       or disks.account(subscriber).record != record
       or not (left.is_empty() or (scenario.no_clerk and outbox.hold is not none))

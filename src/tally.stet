@@ -1,6 +1,6 @@
 // Counts what happened, so that a reader can see how hard the rules were tried.
 import ./events { Event }
-import ./messages { Subscriber }
+import ./messages { Serial, Subscriber }
 
 pub type Tally {
   made: Int = 0,
@@ -9,6 +9,7 @@ pub type Tally {
   corrected: Int = 0,
   withdrawn: Int = 0,
   held: Set<Subscriber> = Set(),  // Those who are waiting for a clerk in the current run.
+  last_rejected: Map<Subscriber, Serial> = Map(),  // Also in the current run.
   applied_during_holds: Int = 0,
   sent: Int = 0,
   lost: Int = 0,
@@ -22,7 +23,10 @@ pub type Tally {
 
 pub fn Tally.new() -> Tally { Tally {} }
 
-pub fn Tally.begin_run(edit self) { @held.clear() }
+pub fn Tally.begin_run(edit self) {
+  @held.clear()
+  @last_rejected.clear()
+}
 
 pub fn Tally.count(edit self, event: Event) {
   match event {
@@ -35,7 +39,8 @@ pub fn Tally.count(edit self, event: Event) {
     :house_saved(request, account) => if account.verdict is :applied {
       @applied += 1
       if not @held.is_empty() { @applied_during_holds += 1 }
-    } else {
+    } else if @last_rejected.put(request.subscriber, request.serial) != request.serial {
+      // A house whose disk lied may reject a request twice, which is still one rejection.
       @rejected += 1
       @held.add(request.subscriber)
     }
