@@ -80,6 +80,20 @@ test "a loss that shows only at the end is caught, whichever events are printed"
   })
 }
 
+test "a withdrawal that the disk drops is reported as a hold that stays, since nothing is lost"
+    with scenarios {
+  with_tool(() => {
+    result = run_command(
+      "--seed 405 --subscribers 1 --changes 1 --crashes 0 --mistakes 50 --dropped-saves 30"
+    )
+    expect result.exit_code == 1
+      and result.stdout.lines().last_items(2) == [
+        "BROKEN  a rejected change holds up its subscriber until a clerk acts",
+        "        seed 405, subscriber 1: change #1 is still in the outbox after withdrawal",
+      ]
+  })
+}
+
 test "--runs adds up several seeds" with scenarios {
   with_tool(() => {
     result = run_command("--seed 5 --runs 3 --changes 10 --mistakes 0")
