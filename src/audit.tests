@@ -68,6 +68,48 @@ test "a change may end up held only if there's no clerk, and only in its outbox"
   expect audited(events).finish(disks) fails Violation { rule: :none_lost, .. }
 }
 
+test "whatever an outbox ends with, the audit names a rule that it breaks, if there is one" {
+  // The first change takes effect, the second is withdrawn, and the third is still held.
+  events = [
+    made(1, start),
+    applied(1, start, started),
+    made(2, start),
+    :house_saved(request(2, start), Account {
+      record: started,
+      verdict: :rejected(:already_active),
+    }),
+    withdrawn,
+    made(3, start),
+    :house_saved(request(3, start), Account {
+      record: started,
+      verdict: :rejected(:already_active),
+    }),
+  ]
+  audit = audited(events, Scenario { no_clerk: true })
+
+  var disks = Disks {}, broken = List<Rule>()
+  disks.save_account(ann, Account { record: started })
+  for (number, is_owed, rule) in [
+    (1, false, Rule.others_flow),
+    (2, false, Rule.held_up),
+    (3, true, Rule.none_lost),
+  ] {
+    is_left = each(false, true)
+    if is_left {
+      disks.save_outbox(1, ann, :add(Entry { number, change: start }))
+    }
+
+    if is_left != is_owed { broken.push(rule) }
+  }
+
+  audit.finish(disks) catch Violation(violation) {
+    expect broken.has(violation.rule)
+    return
+  }
+
+  expect broken.is_empty()
+}
+
 test "it catches a change that's applied twice, though the record comes out the same" {
   once = [made(1, start), made(2, move), applied(1, start, started), applied(2, move, moved)]
   _ = audited(once)
