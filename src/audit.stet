@@ -74,9 +74,7 @@ pub fn Audit.finish(self, disks: Disks) {
     }
 
     outbox = disks.outboxes.get(@scenario.publisher_of(subscriber))?.get(subscriber)
-    if (outbox?.queue else Deque()) != ledger.owed {
-      fail ledger.violation(:none_lost, "the outbox doesn't hold just the changes that are owed")
-    }
+    ledger.check_left_over(outbox?.queue else Deque())
 
     if (disks.accounts.get(subscriber)?.record else Subscription.not_started) != ledger.record {
       fail ledger.violation(:right_record, "the house's disk ends with the wrong record")
@@ -150,10 +148,13 @@ fn Ledger.is_rejected_again(self, request: Request, account: Account) -> Bool {
     and account.record == @record
 }
 
+// The number of the oldest change that's owed, or else of the next to be made.
+fn Ledger.due(self) -> Int { @owed.first()?.number else (@made + 1) }
+
 // The house may judge only the oldest change that's owed, as it stands now.
 fn Ledger.check_turn(self, entry: Entry) {
   name = "change #{entry.number}"
-  due = @owed.first()?.number else (@made + 1)
+  due = @due()
   if entry.number > @made { fail @violation(:right_record, "{name} was never made") }
   if @withdrawn.has(entry.number) {
     fail @violation(:held_up, "{name} came back after withdrawal")
@@ -173,6 +174,19 @@ fn Ledger.check_turn(self, entry: Entry) {
 
   if entry != @owed[0] {
     fail @violation(:held_up, "{name} was judged in a form that's not current")
+  }
+}
+
+// An outbox has to end with just the changes that are owed.
+fn Ledger.check_left_over(self, queue: Deque<Entry>) {
+  if queue.first() is some(entry) and entry.number < @due() {
+    stays = "change #{entry.number} is still in the outbox"
+    if @withdrawn.has(entry.number) { fail @violation(:held_up, "{stays} after withdrawal") }
+    fail @violation(:others_flow, "{stays} after it took effect")
+  }
+
+  if queue != @owed {
+    fail @violation(:none_lost, "the outbox doesn't hold just the changes that are owed")
   }
 }
 
