@@ -94,6 +94,16 @@ test "a withdrawal that the disk drops is reported as a hold that stays, since n
   })
 }
 
+test "a change that's applied twice doesn't leave minus one waiting" with scenarios {
+  with_tool(() => {
+    result = run_command(
+      "--seed 428 --subscribers 1 --changes 2 --crashes 0 --mistakes 50 --dropped-saves 30"
+    )
+    expect result.stdout.contains("\nBROKEN  no change takes effect twice\n")
+    expect result.stdout.lines()[1] == "changes     1 made, 1 applied, 0 withdrawn, 0 waiting"
+  })
+}
+
 test "--runs adds up several seeds" with scenarios {
   with_tool(() => {
     result = run_command("--seed 5 --runs 3 --changes 10 --mistakes 0")
