@@ -104,6 +104,26 @@ test "a change that's applied twice doesn't leave minus one waiting" with scenar
   })
 }
 
+test "however a run ends, its counts agree with its trace, and count no change twice"
+    with scenarios {
+  with_tool(() => {
+    for seed in 0..100 {
+      lines = run_command(
+        "--seed {seed} --subscribers 2 --changes 6 --mistakes 30 --dropped-saves 10 --trace"
+      ).stdout.lines()
+
+      // After its time, such a line names the subscriber and the change.
+      applications = Set.of(lines.filter(line => line.contains(" applies ")).map(line => line[8..]))
+      counts =
+        lines.first_where(line => line.starts_with("changes ")) else panic("there's a report")
+      [made, applied, withdrawn, waiting] =
+        counts.words().filter_map(word => word.to_int()) else panic("it has four counts")
+      expect applied == applications.size
+      expect waiting >= 0 and made == applied + withdrawn + waiting
+    }
+  })
+}
+
 test "--runs adds up several seeds" with scenarios {
   with_tool(() => {
     result = run_command("--seed 5 --runs 3 --changes 10 --mistakes 0")
