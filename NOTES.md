@@ -50,7 +50,7 @@ SPEC.md leaves these open. Each has the answer that the program gives today.
   counts as one rejection.
 - Changes may be left waiting at the end only with `--no-clerk`.
 - The audit stops at the first broken rule, and `--runs` stops at that seed. The counts cover
-  everything up to there.
+  everything before the event that broke it.
 - After the duration, a minute with no save or restart ends the resending, so that a broken run
   ends too.
 - A run that would pass 30,000 simulated years is refused, with exit code 2.

@@ -63,8 +63,8 @@ fn audited_run(options: Options, seed: Int, edit tally: Tally) -> Violation? {
   {
     disks = simulator.run(scenario, seed, (now, event) => {
       if options.shows(event) { Console.print(timeline.line(scenario, now, event)) }
-      tally.count(event)
       audit.watch(now, event)
+      tally.count(event)  // The counts only add up for events that the audit accepts.
     })
 
     audit.finish(disks)
