@@ -64,6 +64,15 @@ test "--follow prints one subscriber's part of the trace, and neither alters the
   })
 }
 
+test "the trace shows no delay that's longer than --max-delay" with scenarios {
+  with_tool(() => {
+    delays =
+      run_command("--max-delay 0s --trace").stdout.lines().filter(line => line.contains(" delays "))
+    expect delays.size > 0
+    for line in delays { expect line.ends_with(" by {0s}") }
+  })
+}
+
 test "a broken rule is named, and the exit code is 1" with scenarios {
   with_tool(() => {
     result = run_command("--dropped-saves 100")
