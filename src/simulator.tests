@@ -61,6 +61,35 @@ test "copies of a rejected request, and of its rejection, arrive after the clerk
   expect late_requests > 0 and late_replies > 0
 }
 
+test "each copy of a message arrives 5 to 50 ms after it's sent, plus the delay that was reported" (
+  seed: Int,
+  max_delay_ms: u16,
+) {
+  scenario = Scenario { changes: 30, repeats: 50, delays: 50, max_delay: Int(max_delay_ms) * 1ms }
+
+  // For each copy, when it was sent plus its delay, and when it arrived.
+  var departures = Map<Message, List<Duration>>(), arrivals = Map<Message, List<Duration>>()
+  for (now, event) in events_of(scenario, seed) {
+    match event {
+      :sent(message) | :repeated(message) => departures.get_or_insert(message, []).push(now)
+      :lost(message) => _ = departures[message].pop()
+      :delayed(message, delay) => {
+        expect 0s <= delay <= scenario.max_delay
+        at = departures[message].find(now) else panic("a copy was just sent")
+        departures[message][at] += delay
+      }
+      :received(message) | :missed(message) => arrivals.get_or_insert(message, []).push(now)
+      else => {}
+    }
+  }
+
+  for message, times in departures {
+    arrived = arrivals.get_or_insert(message, [])
+    expect arrived.size == times.size
+    for at, departed in times.sorted() { expect 5ms <= arrived[at] - departed <= 50ms }
+  }
+}
+
 test "nodes crash at every point of a step" {
   events = events_of(Scenario { crashes: 200 }, 1).map(((_, event)) => event)
   for point in CrashPoint.all {
