@@ -6,8 +6,8 @@ import ./scenario { Scenario }
 const shortest_trip = 5ms
 const longest_trip = 50ms
 
-// One copy of a message on its way.
-pub data Trip { takes: Duration, is_delayed: Bool }
+// One copy of a message on its way. What it takes includes its delay.
+pub data Trip { takes: Duration, delay: Duration? = none }
 
 // Returns a trip for each copy that will arrive, which is none if the message is lost.
 pub fn trips(scenario: Scenario, now: Duration, edit rng: Rng) -> List<Trip> {
@@ -18,8 +18,9 @@ pub fn trips(scenario: Scenario, now: Duration, edit rng: Rng) -> List<Trip> {
   for _ in 0..(if rng.below(100) < scenario.repeats { 2 } else { 1 }) {
     var trip = normal_trip(edit rng)
     if rng.below(100) < scenario.delays {
-      trip.takes += rng.between(0, scenario.max_delay.ms()) * 1ms
-      trip.is_delayed = true
+      delay = rng.between(0, scenario.max_delay.ms()) * 1ms
+      trip.takes += delay
+      trip.delay = delay
     }
 
     copies.push(trip)
@@ -29,5 +30,5 @@ pub fn trips(scenario: Scenario, now: Duration, edit rng: Rng) -> List<Trip> {
 }
 
 fn normal_trip(edit rng: Rng) -> Trip {
-  Trip { takes: rng.between(shortest_trip.ms(), longest_trip.ms()) * 1ms, is_delayed: false }
+  Trip { takes: rng.between(shortest_trip.ms(), longest_trip.ms()) * 1ms }
 }

@@ -7,7 +7,7 @@ fn fates(scenario: Scenario, now: Duration) -> List<List<Trip>> {
 }
 
 fn is_normal(copies: [Trip]) -> Bool {
-  copies is [trip] and 5ms <= trip.takes <= 50ms and not trip.is_delayed
+  copies is [trip] and 5ms <= trip.takes <= 50ms and trip.delay is none
 }
 
 test "with no faults, a message arrives once and promptly" {

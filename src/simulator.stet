@@ -312,7 +312,7 @@ fn Simulator.send(edit self, take message: Message) {
   if trips.is_empty() { @events.push(:lost(message)) }
   if trips.size > 1 { @events.push(:repeated(message)) }
   for trip in trips {
-    if trip.is_delayed { @events.push(:delayed(message, trip.takes)) }
+    if trip.delay is some(delay) { @events.push(:delayed(message, delay)) }
     @agenda.add(trip.takes, :arrival(message))
   }
 }

@@ -34,7 +34,7 @@ fn action(event: Event) -> Text {
     :sent(message) => "sends {message_text(message)}"
     :lost(message) => "loses {message_text(message)}"
     :repeated(message) => "repeats {message_text(message)}"
-    :delayed(message, takes) => "delays {message_text(message)} by {takes}"
+    :delayed(message, delay) => "delays {message_text(message)} by {delay}"
     :received(message) => "gets {message_text(message)}"
     :missed(message) => "is down, and misses {message_text(message)}"
     :crashed(_, :before_acting) => "CRASHES before it can act"
