@@ -2,11 +2,12 @@
 # Tries the built program, $PROGRAM, at sizes too large for the other tests. It runs in an empty folder.
 set -eu
 
-# Runs the program, and checks that every rule held and that its report has the given text.
+# Runs the program, and checks that every rule held and that its report has the given text. Each
+# run takes a few seconds at most, so one that reaches the time limit has gone quadratic.
 passes() {
   wanted=$1
   shift
-  "$PROGRAM" "$@" > out
+  timeout 40 "$PROGRAM" "$@" > out || { echo "exit code $? from: $*"; cat out; exit 1; }
   test "$(grep -c '^ok ' out)" = 6 && grep -qF -- "$wanted" out || { cat out; exit 1; }
 }
 
@@ -14,6 +15,7 @@ passes '200000 made' --runs 1000
 passes '200000 made' --changes 200000 --subscribers 20000 --publishers 50 --duration 1h --crashes 1000
 passes '200000 made' --changes 200000 --subscribers 1
 passes ' 0 waiting' --changes 10000 --subscribers 10000 --crashes 100000
+passes ' 0 waiting' --changes 200000 --subscribers 200000 --crashes 100000 --duration 500h
 passes ' 0 waiting' --subscribers 9223372036854775807 --publishers 9223372036854775807
 passes ' 0 made' --changes 0
 
