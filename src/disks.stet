@@ -27,6 +27,11 @@ pub fn Disks.enrolled(self, publisher: Int) -> List<Subscriber> {
     @outbox(publisher, subscriber).queue.is_empty() or result.has(subscriber)
   }
 
+  // Each of them has a request to send, so a restart costs no more than its requests do.
+  claim every subscriber in result {
+    @outbox(publisher, subscriber).awaits(@outbox(publisher, subscriber).serial)
+  }
+
   @outboxes.get(publisher)?.keys() else []
 }
 

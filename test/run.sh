@@ -15,9 +15,14 @@ passes '200000 made' --runs 1000
 passes '200000 made' --changes 200000 --subscribers 20000 --publishers 50 --duration 1h --crashes 1000
 passes '200000 made' --changes 200000 --subscribers 1
 passes ' 0 waiting' --changes 10000 --subscribers 10000 --crashes 100000
-passes ' 0 waiting' --changes 200000 --subscribers 200000 --crashes 100000 --duration 500h
 passes ' 0 waiting' --subscribers 9223372036854775807 --publishers 9223372036854775807
 passes ' 0 made' --changes 0
+
+# A crash costs nothing for those who have nothing to send, be they served or held.
+crashes='--changes 200000 --subscribers 200000 --crashes 100000 --duration 500h'
+passes ' 0 waiting' $crashes
+passes ' 0 applied' $crashes --mistakes 100 --no-clerk
+passes ' 0 waiting' $crashes --mistakes 50 --clerk-time 500h --publishers 1
 
 # Separate processes repeat a run exactly.
 "$PROGRAM" --seed 7 --trace > first
