@@ -41,7 +41,8 @@ type Ledger {
 pub type Audit {
   scenario: Scenario,
   ledgers: Map<Subscriber, Ledger> = Map(),
-  served: Map<Node, List<Subscriber>> = Map(),  // Each publisher's subscribers so far.
+  // Each publisher's subscribers who may be waiting for it. A crash clears out those who aren't.
+  served: Map<Node, Set<Subscriber>> = Map(),
   down: Set<Node> = Set(),
   duty: Duty? = none,
 }

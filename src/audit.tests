@@ -1,7 +1,6 @@
 // An audit that passes everything would show nothing, so most of these give it a run that's wrong.
 import ./events { Message }
 import ./messages { Reply }
-import ./outbox { Outbox }
 import ./scenario { Percent }
 import ./simulator
 
@@ -52,19 +51,18 @@ test "simulated runs pass" {
 }
 
 test "it catches a change that's lost" {
-  expect audited([made(1, start)]).finish(Disks {}) fails Violation { rule: :none_lost, .. }
+  expect audited([made(1, start)]).finish(Disks()) fails Violation { rule: :none_lost, .. }
   expect audited([made(1, start), made(1, move)]) fails Violation { rule: :none_lost, .. }
 }
 
 test "a change may end up held only if there's no clerk, and only in its outbox" {
   events = [made(1, move), rejected(1, move)]
-  var outbox = Outbox()
-  outbox.apply(:add(Entry { number: 1, change: move }))
-  disks = Disks { outboxes: Map.of_pairs([(1, Map.of_pairs([(ann, outbox)]))]) }
+  var disks = Disks()
+  disks.save_outbox(1, ann, :add(Entry { number: 1, change: move }))
 
   unstaffed = audited(events, Scenario { no_clerk: true })
   unstaffed.finish(disks)
-  expect unstaffed.finish(Disks {}) fails Violation { rule: :none_lost, .. }
+  expect unstaffed.finish(Disks()) fails Violation { rule: :none_lost, .. }
   expect audited(events).finish(disks) fails Violation { rule: :none_lost, .. }
 }
 
@@ -87,7 +85,7 @@ test "whatever an outbox ends with, the audit names a rule that it breaks, if th
   ]
   audit = audited(events, Scenario { no_clerk: true })
 
-  var disks = Disks {}, broken = List<Rule>()
+  var disks = Disks(), broken = List<Rule>()
   disks.save_account(ann, Account { record: started })
   for (number, is_owed, rule) in [
     (1, false, Rule.others_flow),
@@ -135,7 +133,7 @@ test "it catches a wrong verdict, a wrong record and a change that nobody made" 
 }
 
 test "it catches a record that didn't stay on the house's disk" {
-  expect audited([made(1, start), applied(1, start, started)]).finish(Disks {}) fails Violation {
+  expect audited([made(1, start), applied(1, start, started)]).finish(Disks()) fails Violation {
     rule: :right_record,
     ..,
   }
@@ -194,7 +192,7 @@ test "it catches a node that doesn't judge, reply or save the verdict, or that d
   expect audited(smooth[..step] + [bobs_change]) fails Violation { rule: :others_flow, .. }
 
   var audit = audited(smooth[..step])
-  expect audit.finish(Disks {}) fails Violation { rule: :others_flow, .. }
+  expect audit.finish(Disks()) fails Violation { rule: :others_flow, .. }
   expect audit.watch(1ms, smooth[step]) fails Violation { rule: :others_flow, .. }
 }
 
@@ -271,6 +269,14 @@ test "a change has to be sent as soon as its turn comes, or its publisher restar
   }
 }
 
+test "a subscriber who had nothing to send at one crash is still watched at the next" {
+  crash = Event.crashed(:publisher(1), :after_acting)
+  (idle, waking) =
+    each((smooth[..], made(2, move)), ([made(1, move), rejected(1, move)][..], corrected(start)))
+  var audit = audited(idle + [crash, :restarted(:publisher(1)), waking])
+  expect audit.watch(1ms, crash) fails Violation { rule: :others_flow, .. }
+}
+
 test "a crash or a late reply doesn't hide the silence before it" {
   ending: List<Event> = each([:crashed(:publisher(1), :before_acting)], smooth[5..])
   waiting = smooth[..5] + [made(2, move)]
@@ -288,17 +294,17 @@ test "sending some other request doesn't count as resending" {
 
 test "it catches a message that vanishes" {
   message = each(Message.request(request(1, start)), reply(ann, 1))
-  audited([:sent(message), :lost(message)]).finish(Disks {})
+  audited([:sent(message), :lost(message)]).finish(Disks())
 
   events: List<Event> =
     each([:sent(message)], [:sent(message), :repeated(message), :received(message)])
-  expect audited(events).finish(Disks {}) fails Violation { rule: :others_flow, .. }
+  expect audited(events).finish(Disks()) fails Violation { rule: :others_flow, .. }
 }
 
 test "only a node that's down may miss a message" {
   (sent, missed) = (Event.sent(reply(ann, 1)), Event.missed(reply(ann, 1)))
   crash = Event.crashed(:publisher(1), :after_acting)
-  audited([sent, crash, missed]).finish(Disks {})
+  audited([sent, crash, missed]).finish(Disks())
 
   events: List<Event> = each(
     [sent, missed],
@@ -312,7 +318,7 @@ test "a change that a disk dropped is reported as lost, and not as held up" {
   var audit = audited([made(1, start), :save_dropped(:publisher(1), ann)])
   audit.watch(1m, :crashed(:publisher(1), :after_acting))
   audit.watch(1m, :restarted(:publisher(1)))
-  expect audit.finish(Disks {}) fails Violation { rule: :none_lost, .. }
+  expect audit.finish(Disks()) fails Violation { rule: :none_lost, .. }
 }
 
 test "a house that forgot a rejection breaks no rule by rejecting that change again" {

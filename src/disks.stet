@@ -5,13 +5,21 @@ import ./house { Account }
 import ./messages { Subscriber }
 import ./outbox { Outbox, Update, can_update, is_updated }
 
-pub data Disks {
-  outboxes: Map<Int, Map<Subscriber, Outbox>> = Map(),  // By publisher.
-  accounts: Map<Subscriber, Account> = Map(),
+pub type Disks {
+  pub readonly outboxes: Map<Int, Map<Subscriber, Outbox>> = Map(),  // By publisher.
+  pub readonly accounts: Map<Subscriber, Account> = Map(),
+  // Whose outboxes have a request to send, so that a restart needn't search them all.
+  senders: Map<Int, Set<Subscriber>> = Map(),
 }
+  claim every publisher: Int, subscriber: Subscriber {
+    (@senders.get(publisher)?.has(subscriber) else false)
+      == (@outboxes.get(publisher)?.get(subscriber)?.is_sending() else false)
+  }
 
 const empty_outbox = Outbox()
 const empty_account = Account {}
+
+pub fn Disks.new() -> Disks { Disks {} }
 
 pub fn Disks.outbox(self, publisher: Int, subscriber: Subscriber) -> read Outbox {
   @outboxes.get(publisher)?.get(subscriber) else empty_outbox
@@ -21,18 +29,17 @@ pub fn Disks.account(self, subscriber: Subscriber) -> read Account {
   @accounts.get(subscriber) else empty_account
 }
 
-// Those whose outboxes the publisher goes through when it restarts.
-pub fn Disks.enrolled(self, publisher: Int) -> List<Subscriber> {
+// Those whom the publisher resends for when it restarts, in the order that they enrolled.
+pub fn Disks.senders_at(self, publisher: Int) -> List<Subscriber> {
+  // Nobody is overlooked, and a restart costs no more than its requests do.
   claim every subscriber: Subscriber {
-    @outbox(publisher, subscriber).queue.is_empty() or result.has(subscriber)
+    result.has(subscriber) == @outbox(publisher, subscriber).is_sending()
   }
 
-  // Each of them has a request to send, so a restart costs no more than its requests do.
-  claim every subscriber in result {
-    @outbox(publisher, subscriber).awaits(@outbox(publisher, subscriber).serial)
-  }
-
-  @outboxes.get(publisher)?.keys() else []
+  senders = @senders.get(publisher) else return []
+  senders.keys().sorted_by(subscriber => {
+    @outboxes.get(publisher)?.position(subscriber) else panic("a sender has an outbox")
+  })
 }
 
 // Lists the subscriber at the publisher, if they're new to it.
@@ -48,7 +55,10 @@ pub fn Disks.save_outbox(edit self, publisher: Int, subscriber: Subscriber, upda
   claim is_updated((old self).outbox(publisher, subscriber), update, @outbox(publisher, subscriber))
   claim spares_others(old self, self, subscriber)
 
-  @outboxes.get_or_insert(publisher, Map()).get_or_insert(subscriber, Outbox()).apply(update)
+  edit outbox = @outboxes.get_or_insert(publisher, Map()).get_or_insert(subscriber, Outbox())
+  outbox.apply(update)
+  edit senders = @senders.get_or_insert(publisher, Set())
+  if outbox.is_sending() { senders.add(subscriber) } else { senders.swap_remove(subscriber) }
 }
 
 pub fn Disks.save_account(edit self, subscriber: Subscriber, take account: Account) {

@@ -32,19 +32,21 @@ fn Audit.check_duty(edit self, now: Duration, event: Event) {
 // Keeps track of which nodes are down, and of the subscribers who wait for them.
 fn Audit.watch_nodes(edit self, now: Duration, event: Event) {
   match event {
-    :publisher_saved(subscriber, :add(Entry { number: 1, .. })) => {
-      @served.get_or_insert(:publisher(@scenario.publisher_of(subscriber)), []).push(subscriber)
+    :publisher_saved(subscriber, :add(_) | :resolve(_)) => {
+      @served.get_or_insert(:publisher(@scenario.publisher_of(subscriber)), Set()).add(subscriber)
     }
     :crashed(node, _) => {
       @down.add(node)
-      for subscriber in @served.get_or_insert(node, []) {
+      edit served = @served.get_or_insert(node, Set())
+      served.retain(subscriber => @ledgers[subscriber].needs_publisher())
+      for subscriber in served {
         edit ledger = @ledgers[subscriber]
         if ledger.stage is not :unknown { ledger.end_silence(now) }
       }
     }
     :restarted(node) => {
       @down.swap_remove(node)
-      for subscriber in @served.get_or_insert(node, []) {
+      for subscriber in @served.get_or_insert(node, Set()) {
         edit ledger = @ledgers[subscriber]
         ledger.silent_since = now
         ledger.has_restarted = true
@@ -65,6 +67,11 @@ fn Audit.finish_flow(self) {
       fail ledger.violation(:others_flow, "a message that wasn't lost never arrived")
     }
   }
+}
+
+// Once this is false, only a new change or a clerk's decision gives the publisher more to do.
+fn Ledger.needs_publisher(self) -> Bool {
+  @stage is :judged(_) or not (@is_held or @owed.is_empty())
 }
 
 fn Ledger.watch_messages(edit self, now: Duration, event: Event) {

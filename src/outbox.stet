@@ -19,10 +19,11 @@ pub type Update = add(Entry) | acknowledge | hold(Reason) | resolve(Resolution)
 
 pub fn Outbox.new() -> Outbox { Outbox {} }
 
+// Whether there's a request to send. Otherwise the outbox is empty or held.
+pub fn Outbox.is_sending(self) -> Bool { @hold is none and not @queue.is_empty() }
+
 // Whether the request with this serial is the one to send, and to keep sending.
-pub fn Outbox.awaits(self, serial: Serial) -> Bool {
-  serial == @serial and @hold is none and not @queue.is_empty()
-}
+pub fn Outbox.awaits(self, serial: Serial) -> Bool { serial == @serial and @is_sending() }
 
 pub fn Outbox.apply(edit self, update: Update) {
   require update is :add(_) or not @queue.is_empty()

@@ -31,7 +31,7 @@ pub type Crash = no_crash | before_effects | between_effects | after_effects
 
 type State {
   scenario: Scenario,  // This only says which publisher each subscriber belongs to.
-  disks: Disks = Disks {},
+  disks: Disks = Disks(),
   timers: List<Timer> = [],
   requests: List<Request> = [],
   replies: List<Reply> = [],
@@ -144,10 +144,10 @@ fn State.restart(edit self, number: Int) {
   claim if number == @scenario.publisher_of(@watched) or will_resend(old self) { will_resend(self) }
 
   @timers.retain(timer => @scenario.publisher_of(timer.subscriber) != number)
-  enrolled = @disks.enrolled(number)
-  for at, subscriber in enrolled {
+  senders = @disks.senders_at(number)
+  for at, subscriber in senders {
     invariant if number == @scenario.publisher_of(@watched) {
-      if enrolled[..at].has(@watched) { will_resend(self) }
+      if senders[..at].has(@watched) { will_resend(self) }
     } else {
       if will_resend(old self) { will_resend(self) }
     }

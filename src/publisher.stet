@@ -61,11 +61,11 @@ pub fn on_decision(subscriber: Subscriber, outbox: Outbox, decision: Decision) -
   [:save(:resolve(decision.resolution)), send_now(subscriber, outbox.serial + 1)]
 }
 
-// After a crash, this is called for each saved outbox.
+// After a crash, this is called for each saved outbox that has a request to send.
 pub fn on_restart(subscriber: Subscriber, outbox: Outbox) -> List<Effect> {
   claim are_about(result, subscriber, outbox)
 
-  if outbox.awaits(outbox.serial) { [send_now(subscriber, outbox.serial)] } else { [] }
+  if outbox.is_sending() { [send_now(subscriber, outbox.serial)] } else { [] }
 }
 
 fn send_now(subscriber: Subscriber, serial: Serial) -> Effect {

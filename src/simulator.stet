@@ -46,7 +46,7 @@ type Simulator {
   scenario: Scenario,
   rng: Rng,
   agenda: Agenda<Happening> = Agenda(),
-  disks: Disks = Disks {},
+  disks: Disks = Disks(),
   machines: Map<Node, Machine> = Map(),
   last_progress: Duration = 0s,                    // When a node last saved or restarted.
   beliefs: Map<Subscriber, Subscription> = Map(),  // What each subscriber thinks their record is.
@@ -294,7 +294,7 @@ fn Simulator.restart(edit self, node: Node) {
   @last_progress = @agenda.now
   @events.push(:restarted(node))
   :publisher(number) = node else return
-  for subscriber in @disks.enrolled(number) {
+  for subscriber in @disks.senders_at(number) {
     @run_publisher(subscriber, publisher.on_restart(subscriber, @outbox(subscriber)))
   }
 }
