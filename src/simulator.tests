@@ -135,6 +135,19 @@ test "a timer from before a crash doesn't fire after the restart" {
   expect timer is :timer(_, _) and simulator.events.is_empty()
 }
 
+test "a change that's made just as a clerk empties the outbox is sent once" {
+  ann = Subscriber(1)
+  scenario = Scenario { duration: 0s, mistakes: 0, no_clerk: true }
+  var simulator = Simulator { scenario, rng: random.new(1) }
+  simulator.run_publisher(ann, publisher.on_change(ann, simulator.outbox(ann), :suspend))
+  _ = simulator.run_to_end()
+
+  simulator.handle(:clerk_visit(ann))
+  expect simulator.outbox(ann).queue.is_empty()
+  simulator.handle(:call(ann))
+  expect simulator.run_to_end().count(((_, event)) => event is :sent(:request(_))) == 1
+}
+
 test "a run ends even if a publisher would resend for ever" {
   // The house forgets a request that it acknowledged, and so ignores the next one.
   outboxes = outboxes_after(Scenario { dropped_saves: 20, loss: 0 }, 1)
