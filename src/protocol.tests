@@ -1,4 +1,5 @@
 // These show that the proved model does real work, and isn't safe just by standing still.
+import ./outbox { Resolution }
 
 const ann = Subscriber(1)
 const bob = Subscriber(4)  // He has the same publisher.
@@ -54,4 +55,34 @@ test "a withdrawn change never takes effect, and the next one does" {
   protocol.take_step(:decide(ann, Decision { serial: 1, resolution: :withdraw }), :no_crash)
   protocol.round_trip()
   expect protocol.state.applied == [:start("1 Elm St")] and protocol.state.outbox().queue.is_empty()
+}
+
+type Choice = Int where 0 <= it <= 5
+
+// A second timer would double the resending, which no limit on one timer's wait can see.
+test "whatever happens, a request that's to be sent has exactly one timer" (
+  choices: List<(Choice, Choice, Choice)>,
+) {
+  var protocol = Protocol(Scenario {}, ann)
+  for (kind, which, luck) in choices {
+    state = copy protocol.state
+    change: Change = if which < 3 { :suspend } else { :start("1 Elm St") }
+    resolution: Resolution = if luck < 3 { :withdraw } else { :correct(change) }
+    step: Step = match kind {
+      0 => :make(if which == 0 { bob } else { ann }, change)
+      1 => :decide(ann, Decision { serial: state.outbox().serial, resolution })
+      2 => :fire_timer(which)
+      3 => :deliver_request(which)
+      else => :deliver_reply(which)
+    }
+
+    if kind == 5 and state.outbox().awaits(state.outbox().serial) {
+      protocol.round_trip()
+    } else {
+      protocol.take_step(step, if luck == 0 { Crash.all[which % 4] } else { :no_crash })
+    }
+
+    if not protocol.state.outbox().is_sending() { continue }
+    expect protocol.state.timers.count(timer => protocol.state.is_resent_by(timer)) == 1
+  }
 }
