@@ -29,7 +29,7 @@ pub fn on_change(subscriber: Subscriber, outbox: Outbox, change: Change) -> List
 pub fn on_timer(outbox: Outbox, timer: Timer) -> List<Effect> {
   claim are_about(result, timer.subscriber, outbox)
 
-  // It never gives up, never waits more than 8 seconds, and never floods the house.
+  // It never gives up, and waits 250 ms to 8 seconds before it sends again.
   claim if outbox.awaits(timer.serial) {
     result is [:send(_), :set_timer(next)]
       and next.serial == timer.serial
@@ -48,7 +48,7 @@ pub fn on_reply(outbox: Outbox, reply: Reply) -> List<Effect> {
 
   if not outbox.awaits(reply.serial) { return [] }
   match reply.verdict {
-    :applied => [:save(:acknowledge), send_now(reply.subscriber, outbox.serial + 1)]
+    :applied => move_on(reply.subscriber, outbox, :acknowledge)
     :rejected(reason) => [:save(:hold(reason))]
   }
 }
@@ -58,7 +58,7 @@ pub fn on_decision(subscriber: Subscriber, outbox: Outbox, decision: Decision) -
   claim are_about(result, subscriber, outbox)
 
   if outbox.hold is none or decision.serial != outbox.serial { return [] }
-  [:save(:resolve(decision.resolution)), send_now(subscriber, outbox.serial + 1)]
+  move_on(subscriber, outbox, :resolve(decision.resolution))
 }
 
 // After a crash, this is called for each saved outbox that has a request to send.
@@ -66,6 +66,13 @@ pub fn on_restart(subscriber: Subscriber, outbox: Outbox) -> List<Effect> {
   claim are_about(result, subscriber, outbox)
 
   if outbox.is_sending() { [send_now(subscriber, outbox.serial)] } else { [] }
+}
+
+// Saves an update that ends the current request, and sends the next. If that empties the outbox,
+// `on_change` will set the next request's timer, and one from here would double it.
+fn move_on(subscriber: Subscriber, outbox: Outbox, update: Update) -> List<Effect> {
+  has_next = outbox.queue.size > 1 or update is :resolve(:correct(_))
+  if has_next { [:save(update), send_now(subscriber, outbox.serial + 1)] } else { [:save(update)] }
 }
 
 fn send_now(subscriber: Subscriber, serial: Serial) -> Effect {

@@ -36,9 +36,23 @@ test "resending stops at either verdict" {
 }
 
 test "a verdict is saved" {
-  expect on_reply(outbox_after([]), reply(1, :applied)) == [:save(:acknowledge), send_now(ann, 2)]
+  expect on_reply(outbox_after([]), reply(1, :applied)) == [:save(:acknowledge)]
   expect on_reply(outbox_after([]), reply(1, :rejected(:never_started)))
     == [:save(:hold(:never_started))]
+}
+
+test "the next change, or a correction, is sent at once" {
+  next = Update.add(Entry { number: 2, change: :suspend })
+  expect on_reply(outbox_after([next]), reply(1, :applied))
+    == [:save(:acknowledge), send_now(ann, 2)]
+
+  hold = Update.hold(:never_started)
+  (outbox, resolution) = each(
+    (outbox_after([hold, next]), Resolution.withdraw),
+    (outbox_after([hold]), Resolution.correct(:start("1 Elm St"))),
+  )
+  expect on_decision(ann, outbox, Decision { serial: 1, resolution })
+    == [:save(:resolve(resolution)), send_now(ann, 2)]
 }
 
 test "a repeated acknowledgment doesn't settle the next change" {
@@ -54,7 +68,7 @@ test "a late rejection doesn't hold up the correction" {
 test "a clerk's decision counts only for the rejected request that it names" {
   withdrawal = Decision { serial: 1, resolution: :withdraw }
   held = outbox_after([:hold(:never_started)])
-  expect on_decision(ann, held, withdrawal) == [:save(:resolve(:withdraw)), send_now(ann, 2)]
+  expect on_decision(ann, held, withdrawal) == [:save(:resolve(:withdraw))]
   expect on_decision(ann, outbox_after([]), withdrawal).is_empty()
 
   held_again =
