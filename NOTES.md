@@ -10,6 +10,13 @@ SPEC.md leaves these open. Each has the answer that the program gives today.
   started, and a blank address. It accepts an address change during a suspension.
 - **When is a change "made"?** When its publisher has saved it. A subscriber who finds the publisher
   down, or whose call is cut off before the save, calls again later.
+- **Should a clerk be able to turn a suspension into a start?** A clerk may put any change in place
+  of a rejected one. So a simulated clerk's slip now and then resumes a suspended subscription, at
+  an address that the subscriber never gave, and no rule forbids it.
+- **Should the faults last until a backlog is cleared?** They stop at `--duration`. So with
+  `--changes 1000000` and the default 2 minutes, nearly every change crosses a sound network.
+- **Should a run that's too large be refused?** `--changes` and `--crashes` have no limit, and all
+  are planned at the start, so a billion of either uses up the machine's memory.
 
 ## Rules that must always hold
 1. **No change is lost.** Once my publisher has saved a valid change, it takes effect, whatever is
@@ -26,8 +33,9 @@ SPEC.md leaves these open. Each has the answer that the program gives today.
 ## Other rules
 - Subscribers and publishers are numbered from 1, and subscribers are dealt out to the publishers in
   turn.
-- Changes and faults fall within `--duration`. The run then goes on, with a sound network and honest
-  disks, until nothing is left to happen.
+- Subscribers' first calls and the faults fall within `--duration`. The run then goes on, with a
+  sound network and honest disks, until nothing is left to happen. A call that's made again may
+  come after the duration.
 - A message takes 5 to 50 ms, plus its delay if it has one. One that reaches a node that's down is
   gone.
 - A crash waits for its node's next step that does anything, so a node's last crash may come after

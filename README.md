@@ -32,7 +32,7 @@ Build it with `stet build`, which writes tmp/main.
 | list the options | `tmp/main --help` |
 
 It exits with 0 if every rule held, 1 if one broke, and 2 for options that it can't use. A million
-changes take about 10 seconds and 200 MB.
+changes take about 3 seconds and 200 MB, or 15 seconds and 650 MB with a million subscribers.
 
 Here a change is rejected and corrected, and the house crashes before it can acknowledge the
 correction:
@@ -97,27 +97,32 @@ That proof has no clock, so it doesn't say when a timer fires or a message gets 
   and that outbox isn't held.
 - Whoever else is held, a node does its part within the step, if it's up, isn't about to crash and
   has an honest disk. The house judges the next request against that subscriber's record, and
-  answers it or a repeat of it. A publisher adds a caller's change to the outbox, saves the verdict
-  that it's waiting for, lifts a hold when a clerk visits, and resends when a live timer fires.
+  answers it or a repeat of it. A publisher adds one change to a caller's outbox, saves the verdict
+  that it's waiting for, and lifts a hold when a clerk visits. It resends when a timer fires, unless
+  it has crashed since, or the run has given up after a minute with no progress.
 
 These stop at the simulator's agenda. That timers, arrivals and visits are put on it, and come off
 it on time, is only tested.
 
 **The rules by themselves.** The house accepts exactly the valid changes, and gives a true reason
 for each rejection. It never mails to a blank address, and never ends a suspension without a start.
-A timer that sends a request asks for another, 250 ms to 8 s later, to send it again.
+A timer that sends a request asks for another, 250 ms to 8 s later, to send it again. The outboxes
+that the disks list for a restart are exactly those with a request to send.
 
 The compiler also checks that the simulator uses no real clock and no outside randomness.
 
 ## What's checked on every run
 The audit checks the six rules above, with all the subscribers and publishers together. For the
 last one, it checks each wait that NOTES.md lists under "keep flowing". It can't see a call or a
-clerk's visit that's turned away, and it accepts any resend that comes within 8 s.
+clerk's visit that's turned away, it doesn't time a message's trip, and it accepts any resend that
+comes within 8 s.
 
 ## What's only tested
 - That a whole run is the same, event for event, with and without other subscribers' holds. This
   covers waits that the audit and the proofs can't see.
 - That the simulator as a whole behaves like the proved protocol: its agenda, its network, its
   crashes, and the timers that it sets after a restart.
-- That the wait between resends doubles, and that runs repeat.
-- The audit itself, which the tests give wrong runs to catch, and the printed report.
+- That a subscriber who's turned away calls again, and that each message arrives on time.
+- That a request has just one timer, that the wait between resends doubles, and that runs repeat.
+- The audit itself, and the printed report. The tests give the audit wrong runs to catch, and check
+  that with lying disks it fails just the runs that did harm.
