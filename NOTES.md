@@ -1,22 +1,7 @@
 # Notes
 
 ## Open questions
-SPEC.md leaves these open. Each has the answer that the program gives today.
-
-- **How does a suspended subscription resume?** The spec names only starts, suspensions and address
-  changes, so a start resumes it, at the address that the start gives.
-- **What else does the house reject?** The spec gives one example. The house also rejects a start of
-  an active subscription, a second suspension, an address change for a subscription that never
-  started, and a blank address. It accepts an address change during a suspension.
-- **When is a change "made"?** When its publisher has saved it. A subscriber who finds the publisher
-  down, or whose call is cut off before the save, calls again later.
-- **Should a clerk be able to turn a suspension into a start?** A clerk may put any change in place
-  of a rejected one. So a simulated clerk's slip now and then resumes a suspended subscription, at
-  an address that the subscriber never gave, and no rule forbids it.
-- **Should the faults last until a backlog is cleared?** They stop at `--duration`. So with
-  `--changes 1000000` and the default 2 minutes, nearly every change crosses a sound network.
-- **Should a run that's too large be refused?** `--changes` and `--crashes` have no limit, and all
-  are planned at the start, so a billion of either uses up the machine's memory.
+None.
 
 ## Rules that must always hold
 1. **No change is lost.** Once my publisher has saved a valid change, it takes effect, whatever is
@@ -29,21 +14,36 @@ SPEC.md leaves these open. Each has the answer that the program gives today.
    the clerk replaced or withdrew never takes effect.
 6. **Somebody else's rejected change never holds up mine.**
 7. **A run can be repeated.** The same options give the same run, event for event.
+8. **With honest disks, my script's changes and decisions alone decide what `--records` prints,**
+   whatever the seed, the network, the crashes and the outages.
+9. **A script's decision is used at most once,** never early, and only on the change that it names.
+
+Rules 1 to 7 hold for drawn and scripted runs alike.
 
 ## Other rules
+- A start resumes a suspended subscription, at the address that the start gives.
+- The house rejects a suspension or an address change for a subscription that never started, a start
+  of an active subscription, a second suspension, and a blank address. It accepts an address change
+  during a suspension.
+- A change is "made" when its publisher has saved it. A subscriber who finds the publisher down, or
+  whose call is cut off before the save, calls again later.
+- A clerk may put any change in place of a rejected one, even a start in place of a suspension.
+- `--changes` and `--crashes` have no limit, and all are planned at the start, so a billion of
+  either uses up the machine's memory.
 - Subscribers and publishers are numbered from 1, and subscribers are dealt out to the publishers in
   turn.
-- Subscribers' first calls and the faults fall within `--duration`. The run then goes on, with a
-  sound network and honest disks, until nothing is left to happen. A call that's made again may
-  come after the duration.
+- Drawn first calls and drawn faults fall within `--duration`, even if a backlog is left. The run
+  then goes on, with a sound network and honest disks, until nothing is left to happen. A call
+  that's made again may come after the duration.
 - A message takes 5 to 50 ms, plus its delay if it has one. One that reaches a node that's down is
   gone.
-- A crash waits for its node's next step that does anything, so a node's last crash may come after
-  the duration, or never. Crashes that come due together merge, so `--crashes` is an upper limit.
-- A crashed node is down for up to 3 s, and loses its timers. A publisher that restarts resends at
-  once.
-- A clerk works at the publisher, and sees only the rejected change and the reason. A clerk may
-  withdraw a change that could be corrected, and a correction may be rejected in its turn.
+- A drawn crash waits for its node's next step that does anything, so a node's last one may come
+  after the duration, or never. Those that come due together merge, so `--crashes` is an upper limit
+  on them.
+- A crashed node is down for up to 3 s, or until its outages end if that's later, and loses its
+  timers. A publisher that restarts resends at once.
+- A clerk works at the publisher. A drawn one sees only the rejected change and the reason, and may
+  withdraw a change that could be corrected. A correction may be rejected in its turn.
 - A subscriber doesn't hear of a clerk's decision, so one mistake can lead to further rejections.
 - Changes "keep flowing" if one that isn't held waits only for its subscriber's earlier changes,
   the network or a node that's down:
@@ -56,9 +56,26 @@ SPEC.md leaves these open. Each has the answer that the program gives today.
   change is repeated or stuck, or a record ends up wrong. After one, the audit doesn't expect the
   nodes to act at once for that subscriber, and the house may reject the same request again, which
   counts as one rejection.
-- Changes may be left waiting at the end only with `--no-clerk`.
+- Changes may be left waiting at the end only with `--no-clerk`, or at and behind a held change for
+  which the script has no decision left.
 - The audit stops at the first broken rule, and `--runs` stops at that seed. The counts cover
   everything before the event that broke it.
-- After the duration, a minute with no save or restart ends the resending, so that a broken run
-  ends too.
+- After the duration, a minute with no save, restart or outage of the house ends the resending, so
+  that a broken run ends too.
 - A run that would pass 30,000 simulated years is refused, with exit code 2.
+
+### Scripts and records
+- A script is UTF-8, and its lines may end with CR LF. Any line may be indented, even a comment. A
+  `#` later in a line starts no comment.
+- TIME and LENGTH are one word each, so `1m30s` and not `1m 30s`. A subscriber, a publisher and K
+  are plain digits, from 1 to 2^63 - 1.
+- A refusal names the first line that's malformed or has no such publisher. Only if there's none
+  does it name the first decision for a change that the file lacks.
+- Changes are numbered, and a change's decisions are used, in order of time and then of line. A
+  decision may come before its change.
+- A script's subscriber or clerk who finds the publisher down tries again as soon as it restarts.
+- An outage shows in the trace and the report as a crash. One that finds its node down only keeps it
+  down, and isn't counted.
+- With `--script`, `--follow` takes any subscriber, even one who isn't in the file.
+- With `--trace` or `--follow`, the records come after the events and a blank line, as the report
+  does. They list everyone, whoever is followed.
