@@ -27,6 +27,7 @@ Build it with `stet build`, which writes tmp/main.
 | audit a thousand seeds | `tmp/main --runs 1000` |
 | read what happened to one subscriber | `tmp/main --follow 2` |
 | see everyone else finish while rejected changes stay held | `tmp/main --no-clerk` |
+| see who is stuck, and why | `tmp/main --no-clerk --records` |
 | make things much worse | `tmp/main --loss 70 --repeats 50 --delays 50 --crashes 200` |
 | see the audit fail, because the disks lie | `tmp/main --dropped-saves 2` |
 | list the options | `tmp/main --help` |

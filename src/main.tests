@@ -157,6 +157,41 @@ test "--runs stops at a broken run, whose seed alone breaks it in the same way" 
   })
 }
 
+test "--records lists the changes that the report counts as waiting, and everyone who made one"
+    with scenarios {
+  with_tool(() => {
+    options = "--no-clerk --subscribers 100 --seed {each(1..5)}"
+    result = run_command("{options} --records")
+    listed = result.stdout.lines()
+    waiting = listed.count(line => line.starts_with("  "))
+    expect result.exit_code == 0 and waiting > 0
+    expect run_command(options).stdout.contains(" {waiting} waiting\n")
+
+    trace = run_command("{options} --records --trace").stdout
+    expect trace.ends_with("\n\n{result.stdout}")
+    callers = trace.lines()
+      .filter(line => line.contains(" saves change #1 "))
+      .filter_map(line => line.words().get(2)?.to_int())
+    expect listed.filter_map(line => line.strip_prefix("subscriber ")?.cut(':').0.to_int())
+      == callers.sorted()
+  })
+}
+
+test "--records gives way to the usual report if a rule broke" with scenarios {
+  with_tool(() => {
+    result = run_command("--dropped-saves 100 --records")
+    expect result.exit_code == 1 and result == run_command("--dropped-saves 100")
+  })
+}
+
+test "--records is for a single run" with scenarios {
+  with_tool(() => {
+    stderr = "outbox: --records is for a single run (see --help)\n"
+    expect run_command("--records --runs 2") == CommandResult { exit_code: 2, stderr }
+    expect run_command("--records --runs 1").exit_code == 0
+  })
+}
+
 // If a change to the simulator alters these runs, update README.md too.
 test "README.md's examples" with scenarios {
   report = """

@@ -76,7 +76,7 @@ fn verdict_text(verdict: Verdict) -> Str {
 
 fn entry_text(entry: Entry) -> Text { "change #{entry.number} ({change_text(entry.change)})" }
 
-fn change_text(change: Change) -> Text {
+pub fn change_text(change: Change) -> Text {
   match change {
     :start(address) => "start at \"{address}\""
     :suspend => "suspend"
@@ -84,7 +84,7 @@ fn change_text(change: Change) -> Text {
   }
 }
 
-fn record_text(record: Subscription) -> Text {
+pub fn record_text(record: Subscription) -> Text {
   match record {
     :not_started => "not started"
     :active(address) => "active at \"{address}\""

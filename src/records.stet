@@ -1,0 +1,30 @@
+// Puts into words where each subscriber ends up, for --records.
+import ./disks { Disks }
+import ./messages { Entry, Subscriber }
+import ./scenario { Scenario }
+import ./timeline { change_text, record_text }
+
+// Covers each subscriber who made a change, by rising number.
+pub fn lines(scenario: Scenario, disks: Disks) -> List<Text> {
+  var subscribers = List<Subscriber>(), listing = List<Text>()
+  for _, outboxes in disks.outboxes { subscribers.append(outboxes.keys()) }
+  subscribers.sort_by_int(subscriber => Int(subscriber))
+
+  for subscriber in subscribers {
+    listing.push("subscriber {Int(subscriber)}: {record_text(disks.account(subscriber).record)}")
+    outbox = disks.outbox(scenario.publisher_of(subscriber), subscriber)
+    for at, entry in outbox.queue {
+      listing.push(
+        if at == 0 and outbox.hold is some(reason) {
+          "  held {entry_text(entry)}: {reason.description}"
+        } else {
+          "  waiting {entry_text(entry)}"
+        }
+      )
+    }
+  }
+
+  listing
+}
+
+fn entry_text(entry: Entry) -> Text { "#{entry.number} ({change_text(entry.change)})" }
