@@ -2,7 +2,7 @@
 //
 // It keeps books of its own, and on purpose calls none of the nodes' rules and never works out
 // a serial. Otherwise one slip could be in both the nodes and their audit.
-part flow
+part fidelity, flow
 
 import ./disks { Disks }
 import ./events { Event, Node }
@@ -10,6 +10,7 @@ import ./house { Account }
 import ./messages { Entry, Request, Serial, Subscriber }
 import ./outbox { Update }
 import ./scenario { Scenario }
+import ./script { Script }
 import ./subscription { Change, Subscription }
 
 pub table Rule | statement: Str {
@@ -40,6 +41,7 @@ type Ledger {
 
 pub type Audit {
   scenario: Scenario,
+  wishes: Map<Subscriber, Wishes>?,  // A drawn run has none.
   ledgers: Map<Subscriber, Ledger> = Map(),
   // Each publisher's subscribers who may be waiting for it. A crash clears out those who aren't.
   served: Map<Node, Set<Subscriber>> = Map(),
@@ -47,12 +49,15 @@ pub type Audit {
   duty: Duty? = none,
 }
 
-pub fn Audit.new(scenario: Scenario) -> Audit { Audit { scenario } }
+pub fn Audit.new(scenario: Scenario, script: Script? = none) -> Audit {
+  Audit { scenario, wishes: script.map(given => wishes_in(given)) }
+}
 
 // Fails at the first event that breaks a rule.
 pub fn Audit.watch(edit self, now: Duration, event: Event) {
   @check_duty(now, event)
   @watch_nodes(now, event)
+  @watch_script(now, event)
   edit ledger = @ledger(event.subscriber() else return)
   match event {
     :publisher_saved(_, update) => ledger.publisher_saved(now, update)
@@ -69,8 +74,9 @@ pub fn Audit.watch(edit self, now: Duration, event: Event) {
 // Compares the books with what's on the disks when the run is over.
 pub fn Audit.finish(self, disks: Disks) {
   @finish_flow()
+  @finish_script()
   for subscriber, ledger in @ledgers {
-    if ledger.owed.first() is some(entry) and not (ledger.is_held and @scenario.no_clerk) {
+    if ledger.owed.first() is some(entry) and (not ledger.is_held or @expects_clerk()) {
       fail ledger.violation(:none_lost, "change #{entry.number} never took effect")
     }
 

@@ -2,6 +2,7 @@
 import ./events { Message }
 import ./messages { Reply }
 import ./scenario { Percent }
+import ./script
 import ./simulator
 
 const ann = Subscriber(1)
@@ -451,4 +452,33 @@ test "with lying disks, the audit fails just the runs that did harm" (
 
     expect is_broken == does_harm(scenario, seed)
   }
+}
+
+// Audits events that all happen a minute into a scripted run.
+fn audited_against(text: Str, events: [Event], scenario: Scenario = Scenario {}) -> Audit {
+  var audit = Audit(scenario, script.parse(text))
+  for event in events { audit.watch(1m, event) }
+  audit
+}
+
+test "it catches a change that isn't the script's next, or that comes early" {
+  text = "1m 1 move 2 Oak St\n0s 1 start 1 Elm St\n61s 1 suspend"
+  _ = audited_against(text, [made(1, start), made(2, move)])
+
+  events: List<Event> = each(
+    [made(1, move)],
+    [made(1, start), made(2, start)],
+    [made(1, start), made(2, move), made(3, :suspend)],
+    [:publisher_saved(bob, :add(Entry { number: 1, change: start }))],
+  )
+  expect audited_against(text, events) fails Violation { rule: :in_order, .. }
+}
+
+test "it catches a script's change that's never made" {
+  var disks = Disks()
+  disks.save_account(ann, Account { record: started })
+  audited_against("0s 1 start 1 Elm St", smooth).finish(disks)
+
+  audit = audited_against("0s 1 start 1 Elm St\n0s {each(1, 2)} suspend", smooth)
+  expect audit.finish(disks) fails Violation { rule: :none_lost, .. }
 }

@@ -1,5 +1,5 @@
 // These tests run the real main on a simulated machine.
-import server/scenarios { CommandResult, run_command }
+import server/scenarios { CommandResult, run_command, write_file }
 
 fn with_tool(scene: fn()) { scenarios.run(main, autostart: false, scene) }
 
@@ -189,6 +189,88 @@ test "--records is for a single run" with scenarios {
     stderr = "outbox: --records is for a single run (see --help)\n"
     expect run_command("--records --runs 2") == CommandResult { exit_code: 2, stderr }
     expect run_command("--records --runs 1").exit_code == 0
+  })
+}
+
+fn run_script(text: Str, options: Str = "") -> CommandResult {
+  write_file("day.txt", text)
+  run_command("--script day.txt {options}")
+}
+
+const rough = "--loss 60 --repeats 50 --delays 50 --crashes 200"
+
+test "a script's changes are made in order of time, and ties in the file's order" with scenarios {
+  day = """
+    # Monday's calls
+    30s 10 suspend
+    0s 10 start 12 Oak St
+
+    5s\t9\tstart   Apt #4, 1 Pine St{"  "}
+    40s 10 move 3 Elm St
+    1m 700123 start 6 Cedar St
+    1m 700123 suspend
+    1m 700123 start 7 Cedar St
+
+    """
+  stdout = """
+    subscriber 9: active at "Apt #4, 1 Pine St"
+    subscriber 10: suspended at "3 Elm St"
+    subscriber 700123: active at "7 Cedar St"
+
+    """
+  with_tool(() => {
+    expect run_script(day, "--records {each("", rough, "--duration 0s")}")
+      == CommandResult { stdout }
+
+    report = run_script(day, "--runs 50 {rough}").stdout
+    expect report.starts_with("seeds       1 to 50\nchanges     350 made, 350 applied,")
+    expect report.ends_with(every_rule_held)
+  })
+}
+
+test "--follow takes any of a script's subscribers" with scenarios {
+  with_tool(() => {
+    lines = run_script("0s 1 suspend\n7s 99 suspend", "--follow 99 --crashes 0").stdout.lines()
+    expect lines[0] == "   7.000  subscriber 99   publisher 3  saves change #1 (suspend)"
+  })
+}
+
+test "faults last until 2 minutes after a script's end, unless --duration is given" with scenarios {
+  (option, second) =
+    each(("", 720), ("--duration 2m", 600), ("--duration=2m", 600), ("--duration 1h", 3600))
+  with_tool(() => {
+    trace = run_script("10m 1 start 1 Oak St", "--loss 100 --crashes 0 --trace {option}").stdout
+    arrival = trace.lines().first_where(line => line.contains(" gets ")) else panic("one arrives")
+    expect arrival.cut('.').0.trim().to_int() is some(at) and second <= at <= second + 8
+  })
+}
+
+test "a script that can't be read, or has a malformed line, is refused" with scenarios {
+  with_tool(() => {
+    missing = run_command("--script nowhere.txt")
+    expect missing.exit_code == 2
+      and missing.stdout == ""
+      and missing.stderr.contains("nowhere.txt")
+
+    expect run_script(
+      "# a slip\n0s 1 start 1 Oak St\n5s 1 suspend until May\n",
+      "--records --trace",
+    ) == CommandResult { exit_code: 2, stderr: "outbox: line 3: it has too many words\n" }
+  })
+}
+
+test "the options for drawing changes are refused with a script, even at their defaults"
+    with scenarios {
+  (option, value) = each(
+    ("--changes", "200"),
+    ("--subscribers", "20"),
+    ("--mistakes", "10"),
+    ("--clerk-time", "20s"),
+  )
+  stderr = "outbox: {option} can't be used with --script (see --help)\n"
+  with_tool(() => {
+    expect run_script("0s 1 start 1 Oak St\n", "{option}{each(" ", "=")}{value}")
+      == CommandResult { exit_code: 2, stderr }
   })
 }
 

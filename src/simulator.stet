@@ -1,9 +1,10 @@
 // Runs the nodes' rules on simulated machines. It uses no real clock and no outside randomness, so
-// a scenario and a seed decide the whole run.
+// a scenario, a seed and any script decide the whole run.
 part progress
 
 import random { Rng }
 import ./agenda { Agenda }
+import ./backlog { Backlog }
 import ./disks { Disks, spares_all, spares_others }
 import ./events { CrashPoint, Event, Message, Node }
 import ./house { Account }
@@ -13,6 +14,7 @@ import ./outbox { Outbox, Update, can_update, is_updated }
 import ./people
 import ./publisher { Decision, Timer }
 import ./scenario { Scenario }
+import ./script { Line, Script }
 import ./subscription { Subscription, judge }
 
 const longest_downtime = 3s
@@ -35,6 +37,7 @@ type Machine {
 
 // Something that's due to happen.
 type Happening =
+  | line(Line)  // Its time has come.
   | call(Subscriber)
   | clerk_visit(Subscriber)
   | timer(Timer, crashes_so_far: Int)
@@ -45,6 +48,10 @@ type Happening =
 type Simulator {
   scenario: Scenario,
   rng: Rng,
+  is_scripted: Bool = false,
+  backlog: Backlog = Backlog(),
+  // The script's calls that wait for each publisher to restart.
+  turned_away: Map<Node, List<Happening>> = Map(),
   agenda: Agenda<Happening> = Agenda(),
   disks: Disks = Disks(),
   machines: Map<Node, Machine> = Map(),
@@ -55,10 +62,14 @@ type Simulator {
 
 // Runs until nothing is left to happen, and reports each event with its time. It may use no
 // port, so a real clock or outside randomness in a run wouldn't compile.
-pub fn run<E>(scenario: Scenario, seed: Int, report: fn(Duration, Event) fails E) -> Disks
-    uses nothing {
+pub fn run<E>(
+  scenario: Scenario,
+  seed: Int,
+  report: fn(Duration, Event) fails E,
+  script: Script? = none,
+) -> Disks uses nothing {
   var simulator = Simulator { scenario, rng: random.new(seed) }
-  simulator.plan()
+  simulator.plan(script)
   while simulator.agenda.next() is some(happening) {
     simulator.handle(happening)
     for event in simulator.events { report(simulator.agenda.now, event) }
@@ -68,10 +79,15 @@ pub fn run<E>(scenario: Scenario, seed: Int, report: fn(Duration, Event) fails E
   simulator.disks
 }
 
-fn Simulator.plan(edit self) {
-  for _ in 0..@scenario.changes {
-    subscriber = Subscriber(@rng.below(@scenario.subscribers) + 1)
-    @add_within(@scenario.duration, :call(subscriber))
+fn Simulator.plan(edit self, script: Script? = none) {
+  if script is some(given) {
+    @is_scripted = true
+    for line in given.lines { @agenda.add(line.at, :line(line)) }
+  } else {
+    for _ in 0..@scenario.changes {
+      subscriber = Subscriber(@rng.below(@scenario.subscribers) + 1)
+      @add_within(@scenario.duration, :call(subscriber))
+    }
   }
 
   for _ in 0..@scenario.crashes {
@@ -93,6 +109,9 @@ fn Simulator.handle(edit self, take happening: Happening) {
   // Whatever happens for one subscriber leaves every other outbox and account alone. A crash or a
   // restart leaves them all alone.
   claim match happening {
+    :line(Line { action: :change(subscriber, _), .. }) => {
+      spares_others(old @disks, @disks, subscriber)
+    }
     :call(subscriber) | :clerk_visit(subscriber) => spares_others(old @disks, @disks, subscriber)
     :timer(timer, _) => spares_others(old @disks, @disks, timer.subscriber)
     :arrival(message) => spares_others(old @disks, @disks, message.subscriber())
@@ -101,7 +120,9 @@ fn Simulator.handle(edit self, take happening: Happening) {
 
   // A node that's working does its part at once, whoever else is held.
   claim match happening {
-    :call(subscriber) => takes_call(old self, self, subscriber)
+    :line(Line { action: :change(subscriber, _), .. }) | :call(subscriber) => {
+      takes_call(old self, self, subscriber)
+    }
     :clerk_visit(subscriber) => releases_hold(old self, self, subscriber)
     :timer(timer, crashes_so_far) => resends(old self, self, timer, crashes_so_far)
     :arrival(:request(request)) => answers_request(old self, self, request)
@@ -110,6 +131,7 @@ fn Simulator.handle(edit self, take happening: Happening) {
   }
 
   match happening {
+    :line(line) => @take_line(line)
     :call(subscriber) => @take_call(subscriber)
     :clerk_visit(subscriber) => @visit(subscriber)
     :timer(timer, crashes_so_far) => @fire(timer, crashes_so_far)
@@ -119,12 +141,40 @@ fn Simulator.handle(edit self, take happening: Happening) {
   }
 }
 
+fn Simulator.take_line(edit self, line: Line) {
+  match line.action {
+    :change(subscriber, change) => {
+      @backlog.add_change(subscriber, change)
+      @take_call(subscriber)
+    }
+  }
+}
+
 // A subscriber calls their publisher to make a change.
 fn Simulator.take_call(edit self, subscriber: Subscriber) {
   claim takes_call(old self, self, subscriber)
   claim spares_others(old @disks, @disks, subscriber)
 
   @disks.enroll(@scenario.publisher_of(subscriber), subscriber)
+  if @is_scripted { @make_scripted_change(subscriber) } else { @make_drawn_change(subscriber) }
+}
+
+// Whichever line the call was for, it makes the oldest change that's due. So calls that have to be
+// made again can't get the changes out of order.
+fn Simulator.make_scripted_change(edit self, subscriber: Subscriber) {
+  change = @backlog.next_change(subscriber) else panic("each change that's due has one call")
+  if @run_publisher(subscriber, publisher.on_change(subscriber, @outbox(subscriber), change)) {
+    @backlog.remove_change(subscriber)
+  } else {
+    @wait_for_restart(subscriber, :call(subscriber))
+  }
+}
+
+fn Simulator.wait_for_restart(edit self, subscriber: Subscriber, take happening: Happening) {
+  @turned_away.get_or_insert(@node_of(subscriber), []).push(happening)
+}
+
+fn Simulator.make_drawn_change(edit self, subscriber: Subscriber) {
   believed = @beliefs.get(subscriber) else Subscription.not_started
   change = if @rng.below(100) < @scenario.mistakes {
     people.mistaken_change(believed, edit @rng)
@@ -218,7 +268,7 @@ fn Simulator.save_outbox(edit self, subscriber: Subscriber, update: Update) {
     @disks.save_outbox(@scenario.publisher_of(subscriber), subscriber, update)
   }
 
-  if update is :hold(_) and not @scenario.no_clerk {
+  if update is :hold(_) and not @scenario.no_clerk and not @is_scripted {
     @add_within(@scenario.clerk_time, :clerk_visit(subscriber))
   }
 }
@@ -297,6 +347,9 @@ fn Simulator.restart(edit self, node: Node) {
   for subscriber in @disks.senders_at(number) {
     @run_publisher(subscriber, publisher.on_restart(subscriber, @outbox(subscriber)))
   }
+
+  waiting = @turned_away.swap_remove(node) else return
+  for happening in take waiting { @agenda.add(0s, happening) }
 }
 
 fn Simulator.send(edit self, take message: Message) {
