@@ -8,7 +8,7 @@ import ./disks { Disks }
 import ./events { Event, Node }
 import ./house { Account }
 import ./messages { Entry, Request, Serial, Subscriber }
-import ./outbox { Update }
+import ./outbox { Resolution, Update }
 import ./scenario { Scenario }
 import ./script { Script }
 import ./subscription { Change, Subscription }
@@ -76,7 +76,8 @@ pub fn Audit.finish(self, disks: Disks) {
   @finish_flow()
   @finish_script()
   for subscriber, ledger in @ledgers {
-    if ledger.owed.first() is some(entry) and (not ledger.is_held or @expects_clerk()) {
+    if ledger.owed.first() is some(entry)
+        and (not ledger.is_held or @expects_clerk(subscriber, entry.number)) {
       fail ledger.violation(:none_lost, "change #{entry.number} never took effect")
     }
 

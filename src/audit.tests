@@ -47,7 +47,7 @@ test "simulated runs pass" {
   }
 
   var audit = Audit(scenario)
-  disks = simulator.run(scenario, each(0..5), (now, event) => audit.watch(now, event))
+  disks = simulator.run(scenario, each(0..5), (now, event) => audit.watch(now, event)).disks
   audit.finish(disks)
 }
 
@@ -347,7 +347,7 @@ test "a run with lying disks ends, and the audit catches its lost and repeated c
   for seed in 0..50 {
     var audit = Audit(scenario)
     audit.finish(
-      simulator.run(scenario, seed, (now, event) => audit.watch(now, event))
+      simulator.run(scenario, seed, (now, event) => audit.watch(now, event)).disks
     ) catch Violation(violation) {
       broken.add(violation.rule)
     }
@@ -385,7 +385,7 @@ test "any scenario with honest disks passes, and saves every change that it was 
   }
 
   var audit = Audit(scenario)
-  disks = simulator.run(scenario, seed, (now, event) => audit.watch(now, event))
+  disks = simulator.run(scenario, seed, (now, event) => audit.watch(now, event)).disks
   audit.finish(disks)
   expect audit.ledgers.values().sum(ledger => ledger.made) == changes
 }
@@ -394,7 +394,7 @@ test "any scenario with honest disks passes, and saves every change that it was 
 // nothing with the audit's books.
 fn does_harm(scenario: Scenario, seed: Int) -> Bool {
   var events = List<Event>()
-  disks = simulator.run(scenario, seed, (_, event) => events.push(event))
+  disks = simulator.run(scenario, seed, (_, event) => events.push(event)).disks
   List.filled_by(scenario.subscribers, at => Subscriber(at + 1)).any(subscriber => {
     theirs = events.filter(event => event.subscriber() == subscriber)
     var wanted = List<Entry>(), done = List<Entry>(), record = Subscription.not_started
@@ -445,7 +445,7 @@ test "with lying disks, the audit fails just the runs that did harm" (
   for seed in Int(first_seed)..Int(first_seed) + 20 {
     var audit = Audit(scenario), is_broken = false
     audit.finish(
-      simulator.run(scenario, seed, (now, event) => audit.watch(now, event))
+      simulator.run(scenario, seed, (now, event) => audit.watch(now, event)).disks
     ) catch Violation(_) {
       is_broken = true
     }
@@ -481,4 +481,52 @@ test "it catches a script's change that's never made" {
 
   audit = audited_against("0s 1 start 1 Elm St\n0s {each(1, 2)} suspend", smooth)
   expect audit.finish(disks) fails Violation { rule: :none_lost, .. }
+}
+
+// Ann's first change is rejected. Its decisions are a correction, and then a withdrawal.
+const two_decisions = """
+  0s 1 move 2 Oak St
+  0s 1 move 2 Oak St
+  9s clerk 1 #1 withdraw
+  5s clerk 1 #1 correct move 2 Oak St
+  """
+
+test "it catches a decision that's out of turn, is used twice, or is for another change" {
+  held: List<Event> = [made(1, move), made(2, move), rejected(1, move)]
+  held_again = held + [corrected(move), rejected(1, move)]
+  _ = audited_against(two_decisions, held_again + [withdrawn])
+
+  events = each(
+    held + [withdrawn],
+    held + [corrected(start)],
+    held_again + [corrected(move)],
+    held_again + [withdrawn, rejected(2, move), withdrawn],
+  )
+  expect audited_against(two_decisions, events) fails Violation { rule: :held_up, .. }
+}
+
+test "it catches a decision that's used early, or with no clerk" {
+  events = [made(1, move), rejected(1, move), withdrawn]
+  _ = audited_against("0s 1 move 2 Oak St\n60s clerk 1 #1 withdraw", events)
+
+  (at, no_clerk) = each(("60001ms", false), ("60s", true))
+  text = "0s 1 move 2 Oak St\n{at} clerk 1 #1 withdraw"
+  expect audited_against(text, events, Scenario { no_clerk }) fails Violation { rule: :held_up, .. }
+}
+
+test "a script's change may end up held only if it has no decision left, or there's no clerk" {
+  var disks = Disks()
+  for number in 1..=2 {
+    disks.save_outbox(1, ann, :add(Entry { number, change: move }))
+  }
+
+  (number, no_clerk) = (each(1, 2), each(false, true))
+  text = "0s 1 move 2 Oak St\n0s 1 move 2 Oak St\n1h clerk 1 #{number} withdraw"
+  events = [made(1, move), made(2, move), rejected(1, move)]
+  audit = audited_against(text, events, Scenario { no_clerk })
+  if number == 2 or no_clerk {
+    audit.finish(disks)
+  } else {
+    expect audit.finish(disks) fails Violation { rule: :none_lost, .. }
+  }
 }

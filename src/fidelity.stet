@@ -3,7 +3,10 @@
 part of audit
 
 // What the script asks for one subscriber, in the order that it's to be done.
-type Wishes { changes: List<(Duration, Change)> = [] }
+type Wishes {
+  changes: List<(Duration, Change)> = [],
+  decisions: Map<Int, Deque<(Duration, Resolution)>> = Map(),  // The unused ones, by change.
+}
 
 fn wishes_in(script: Script) -> Map<Subscriber, Wishes> {
   var wishes = Map<Subscriber, Wishes>()
@@ -11,6 +14,10 @@ fn wishes_in(script: Script) -> Map<Subscriber, Wishes> {
     match line.action {
       :change(subscriber, change) => {
         wishes.get_or_insert(subscriber, Wishes {}).changes.push((line.at, change))
+      }
+      :decision(subscriber, number, resolution) => {
+        edit theirs = wishes.get_or_insert(subscriber, Wishes {})
+        theirs.decisions.get_or_insert(number, Deque()).push_back((line.at, resolution))
       }
     }
   }
@@ -26,7 +33,9 @@ fn Audit.watch_script(edit self, now: Duration, event: Event) {
   ledger = @ledgers.get_or_insert(subscriber, Ledger { subscriber })
   match update {
     :add(entry) => wishes.check_change(ledger, now, entry.change)
-    :resolve(_) => fail ledger.violation(:held_up, "a clerk made a decision that the script lacks")
+    :resolve(_) if @scenario.no_clerk => fail ledger.violation(:held_up, "there's no clerk to act")
+    // If nothing is held, the ledger will object.
+    :resolve(resolution) => if ledger.is_held { wishes.use_decision(ledger, now, resolution) }
     :acknowledge | :hold(_) => {}
   }
 }
@@ -34,6 +43,12 @@ fn Audit.watch_script(edit self, now: Duration, event: Event) {
 fn Wishes.check_change(self, ledger: Ledger, now: Duration, change: Change) {
   if @changes.get(ledger.made) is some((at, wanted)) and at <= now and wanted == change { return }
   fail ledger.violation(:in_order, "change #{ledger.made + 1} isn't the script's, or came early")
+}
+
+fn Wishes.use_decision(edit self, ledger: Ledger, now: Duration, resolution: Resolution) {
+  next = @decisions.get_or_insert(ledger.due(), Deque()).pop_front()
+  if next is some((at, wanted)) and at <= now and wanted == resolution { return }
+  fail ledger.violation(:held_up, "a decision on #{ledger.due()} isn't the script's, or came early")
 }
 
 fn Audit.finish_script(self) {
@@ -47,4 +62,8 @@ fn Audit.finish_script(self) {
 }
 
 // Whether a clerk should have dealt with a change that's held at the end.
-fn Audit.expects_clerk(self) -> Bool { not @scenario.no_clerk and @wishes is none }
+fn Audit.expects_clerk(self, subscriber: Subscriber, number: Int) -> Bool {
+  if @scenario.no_clerk { return false }
+  all_wishes = @wishes else return true
+  all_wishes.get(subscriber)?.decisions.get(number)?.first() is not none
+}

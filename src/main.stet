@@ -4,13 +4,12 @@ import io
 import system
 import ./agenda { OutOfTime }
 import ./audit { Audit, Rule, Violation }
-import ./disks { Disks }
 import ./events { Event }
 import ./messages { Subscriber }
 import ./records
 import ./scenario { Count, Positive, Scenario }
 import ./script { BadLine, Script }
-import ./simulator
+import ./simulator { Ending }
 import ./tally { Tally }
 import ./timeline
 
@@ -20,7 +19,7 @@ data Options {
   runs: Positive = 1,  // how many runs to make, with one seed after another
   trace: Bool,         // print every event
   follow: Positive?,   // print the events that concern this one subscriber
-  script: cli.File?,   // take the changes from this file, instead of drawing them
+  script: cli.File?,   // take the changes and the clerk's decisions from this file
   records: Bool,       // print where each subscriber ends up, in place of the report
   scenario: Scenario,
 }
@@ -35,7 +34,7 @@ Options is cli.Cli
 // These say how to draw what a script gives.
 const drawing_options: List<Text> = ["--changes", "--subscribers", "--mistakes", "--clerk-time"]
 
-type Outcome = passed(Disks) | broken(Violation)
+type Outcome = passed(Ending) | broken(Violation)
 
 fn Options.shows(self, event: Event) -> Bool {
   subscriber = @follow else return @trace
@@ -53,8 +52,8 @@ fn simulate_and_report(options: Options, script: Script?) -> Bool {
   }
 
   if options.trace or options.follow is not none { Console.print("") }
-  if options.records and outcome is :passed(disks) {
-    for line in records.lines(options.scenario, disks) { Console.print(line) }
+  if options.records and outcome is :passed(ending) {
+    for line in records.lines(options.scenario, ending) { Console.print(line) }
     return true
   }
 
@@ -79,14 +78,14 @@ fn audited_run(options: Options, script: Script?, seed: Int, edit tally: Tally) 
   var audit = Audit(scenario, script)
   tally.begin_run()
   {
-    disks = simulator.run(scenario, seed, (now, event) => {
+    ending = simulator.run(scenario, seed, (now, event) => {
       if options.shows(event) { Console.print(timeline.line(scenario, now, event)) }
       audit.watch(now, event)
       tally.count(event)  // The counts only add up for events that the audit accepts.
     }, script)
 
-    audit.finish(disks)
-    Outcome.passed(disks)
+    audit.finish(ending.disks)
+    Outcome.passed(ending)
   } catch Violation(violation) {
     :broken(violation)
   }

@@ -228,6 +228,96 @@ test "a script's changes are made in order of time, and ties in the file's order
   })
 }
 
+test "a change with no decision stays held, and breaks no rule" with scenarios {
+  day = """
+    0s 4 start 9 Elm St
+    1s 4 start 1 Oak St
+    2s 4 suspend
+    3s 1 start 2 Ash St
+    4s 1 move
+    5s 7 start 3 Fir St
+    6s clerk 4 #3 withdraw
+    10m 7 move 4 Fir St
+
+    """
+  stdout = """
+    subscriber 1: active at "2 Ash St"
+      held #2 (move to ""): the address is blank
+    subscriber 4: active at "9 Elm St"
+      held #2 (start at "1 Oak St"): the subscription is already active
+      waiting #3 (suspend)
+      unused decision on line 7
+    subscriber 7: active at "4 Fir St"
+
+    """
+  with_tool(() => {
+    expect run_script(day, "--records") == CommandResult { stdout }
+    expect run_script(day).stdout.ends_with(every_rule_held)
+  })
+}
+
+const day_of_decisions = """
+  0s 1 move 5 Ash St
+  1s 1 suspend
+  0s clerk 1 #1 correct start
+  2h clerk 1 #1 correct start 5 Ash St
+  3h clerk 1 #1 withdraw
+  10s 2 start 8 Fir St
+  11s 2 start 9 Fir St
+  12s 2 move 10 Fir St
+  5s clerk 2 #2 withdraw
+  6s clerk 2 #1 withdraw
+  20s 3 suspend
+  30s clerk 3 #1 correct move 7 Elm St
+
+  """
+
+test "a change's decisions are used in turn, until one isn't rejected" with scenarios {
+  stdout = """
+    subscriber 1: suspended at "5 Ash St"
+      unused decision on line 5
+    subscriber 2: active at "10 Fir St"
+      unused decision on line 10
+    subscriber 3: not started
+      held #1 (move to "7 Elm St"): the subscription never started
+
+    """
+  with_tool(() => {
+    expect run_script(day_of_decisions, "--records --seed 5 {rough}") == CommandResult { stdout }
+  })
+}
+
+test "--no-clerk leaves every decision unused" with scenarios {
+  stdout = """
+    subscriber 1: not started
+      held #1 (move to "5 Ash St"): the subscription never started
+      waiting #2 (suspend)
+      unused decision on line 3
+      unused decision on line 4
+      unused decision on line 5
+    subscriber 2: active at "8 Fir St"
+      held #2 (start at "9 Fir St"): the subscription is already active
+      waiting #3 (move to "10 Fir St")
+      unused decision on line 9
+      unused decision on line 10
+    subscriber 3: not started
+      held #1 (suspend): the subscription never started
+      unused decision on line 12
+
+    """
+  with_tool(() => {
+    expect run_script(day_of_decisions, "--records --no-clerk") == CommandResult { stdout }
+  })
+}
+
+test "a decision for a change that the file lacks is refused" with scenarios {
+  stderr = "outbox: line 2: the file has no such change for that subscriber\n"
+  with_tool(() => {
+    expect run_script("0s 1 suspend\n5s clerk 1 #2 withdraw\n6s 2 start 1 Oak St\n")
+      == CommandResult { exit_code: 2, stderr }
+  })
+}
+
 test "--follow takes any of a script's subscribers" with scenarios {
   with_tool(() => {
     lines = run_script("0s 1 suspend\n7s 99 suspend", "--follow 99 --crashes 0").stdout.lines()

@@ -1,11 +1,12 @@
 // Puts into words where each subscriber ends up, for --records.
-import ./disks { Disks }
 import ./messages { Entry, Subscriber }
 import ./scenario { Scenario }
+import ./simulator { Ending }
 import ./timeline { change_text, record_text }
 
 // Covers each subscriber who made a change, by rising number.
-pub fn lines(scenario: Scenario, disks: Disks) -> List<Text> {
+pub fn lines(scenario: Scenario, ending: Ending) -> List<Text> {
+  disks = ending.disks
   var subscribers = List<Subscriber>(), listing = List<Text>()
   for _, outboxes in disks.outboxes { subscribers.append(outboxes.keys()) }
   subscribers.sort_by_int(subscriber => Int(subscriber))
@@ -21,6 +22,10 @@ pub fn lines(scenario: Scenario, disks: Disks) -> List<Text> {
           "  waiting {entry_text(entry)}"
         }
       )
+    }
+
+    if ending.unused_decisions.get(subscriber) is some(unused) {
+      for line in unused { listing.push("  unused decision on line {line}") }
     }
   }
 

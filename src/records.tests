@@ -1,3 +1,4 @@
+import ./disks { Disks }
 import ./house { Account }
 
 test "subscribers come by rising number, with a held change as last corrected and those behind it" {
@@ -12,11 +13,15 @@ test "subscribers come by rising number, with a held change as last corrected an
   disks.enroll(2, cy)
   disks.save_account(cy, Account { record: :active("2 Ash St") })
 
-  expect lines(Scenario {}, disks) == [
+  var unused_decisions = Map<Subscriber, List<Int>>()
+  unused_decisions[bob] = [4, 12]
+  expect lines(Scenario {}, Ending { disks, unused_decisions }) == [
     `subscriber 2: active at "2 Ash St"`,
     "subscriber 9: not started",
     `  held #1 (move to ""): the address is blank`,
     `  waiting #2 (start at "1 Oak St")`,
+    "  unused decision on line 4",
+    "  unused decision on line 12",
     `subscriber 10: suspended at "3 Elm St"`,
   ]
 }

@@ -1,6 +1,7 @@
 // Reads the file that --script names.
 import time
 import ./messages { Subscriber }
+import ./outbox { Resolution }
 import ./scenario { Period }
 import ./subscription { Change }
 
@@ -9,7 +10,7 @@ const aftermath = 2m
 
 const separators = ascii_set(" \t")
 
-pub type Action = change(Subscriber, Change)
+pub type Action = change(Subscriber, Change) | decision(Subscriber, change_number: Int, Resolution)
 
 // `number` counts every line of the file, from 1.
 pub data Line { number: Int, at: Period, action: Action }
@@ -23,7 +24,10 @@ pub table Problem | message: LogLine {
   bad_time        | "expected a length of time, such as 250ms, 30s or 1h30m"
   bad_subscriber  | "expected a subscriber's number, from 1"
   bad_change      | "expected start, suspend or move"
+  bad_number      | "expected a change's number, such as #1"
+  bad_decision    | "expected correct or withdraw"
   extra_words     | "it has too many words"
+  no_such_change  | "the file has no such change for that subscriber"
 }
 
 pub fn parse(text: Str) -> Script {
@@ -35,7 +39,23 @@ pub fn parse(text: Str) -> Script {
     lines.push(line)
   }
 
+  check_decisions(lines)
   Script { lines }
+}
+
+// A decision may come before its change, so this needs the whole file.
+fn check_decisions(lines: [Line]) {
+  var made = Map<Subscriber, Int>()
+  for line in lines {
+    if line.action is :change(subscriber, _) { made.increment(subscriber) }
+  }
+
+  for line in lines {
+    :decision(subscriber, change_number, _) = line.action else continue
+    if change_number > (made.get(subscriber) else 0) {
+      fail BadLine { number: line.number, problem: :no_such_change }
+    }
+  }
 }
 
 // The time of the latest line.
@@ -46,7 +66,12 @@ pub fn Script.default_duration(self) -> Duration { @end() + aftermath }
 fn parse_line(number: Int, content: Str) -> Line {
   var words = Words { rest: content.trim() }
   at = parse_period(words.next())
-  action = Action.change(parse_subscriber(words.next()), parse_change(edit words))
+  who = words.next()
+  action = match who {
+    "clerk" => parse_decision(edit words)
+    else => Action.change(parse_subscriber(who), parse_change(edit words))
+  }
+
   if not words.rest.is_empty() { fail Problem.extra_words }
   Line { number, at, action }
 }
@@ -72,6 +97,18 @@ fn parse_change(edit words: Words) -> Change {
     "suspend" => :suspend
     "move" => :move(words.take_rest())
     else => fail Problem.bad_change
+  }
+}
+
+fn parse_decision(edit words: Words) -> Action {
+  subscriber = parse_subscriber(words.next())
+  word = words.next()
+  digits = word.strip_prefix("#") else fail Problem.bad_number
+  change_number = parse_positive(digits) else fail Problem.bad_number
+  match words.next() {
+    "correct" => :decision(subscriber, change_number, :correct(parse_change(edit words)))
+    "withdraw" => :decision(subscriber, change_number, :withdraw)
+    else => fail Problem.bad_decision
   }
 }
 

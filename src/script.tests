@@ -26,6 +26,14 @@ test "a malformed line is named, with its problem" {
     ("5s 1 Suspend", Problem.bad_change),
     ("5s 1 started", Problem.bad_change),
     ("5s 1 suspend until May", Problem.extra_words),
+    ("5s clerk #1 withdraw", Problem.bad_subscriber),
+    ("5s clerk 1 1 withdraw", Problem.bad_number),
+    ("5s clerk 1 #0 withdraw", Problem.bad_number),
+    ("5s clerk 1 # 1 withdraw", Problem.bad_number),
+    ("5s clerk 1 #1", Problem.bad_decision),
+    ("5s clerk 1 #1 correct", Problem.bad_change),
+    ("5s clerk 1 #1 correct suspend now", Problem.extra_words),
+    ("5s clerk 1 #1 withdraw it", Problem.extra_words),
   )
   _ = parse("# a slip\n\n0s 1 suspend\n{line}\nworse") catch BadLine(bad) {
     expect bad == BadLine { number: 4, problem }
@@ -33,6 +41,18 @@ test "a malformed line is named, with its problem" {
   }
 
   panic("the line was accepted")
+}
+
+test "a decision names one of its subscriber's changes, wherever that is in the file" {
+  changes = "\n9s 4 suspend\n9s 5 suspend\n8s 4 suspend"
+  expect action_of("0s clerk 4 #2 withdraw{changes}") == :decision(Subscriber(4), 2, :withdraw)
+  expect action_of("0s\tclerk 5\t#1  correct move #2 Oak St {changes}")
+    == :decision(Subscriber(5), 1, :correct(:move("#2 Oak St")))
+
+  expect parse("0s clerk {each("4 #3", "5 #2", "6 #1")} withdraw{changes}") fails BadLine {
+    number: 1,
+    problem: :no_such_change,
+  }
 }
 
 test "by default, the faults last until 2 minutes after the script's end" {

@@ -4,13 +4,13 @@ part progress
 
 import random { Rng }
 import ./agenda { Agenda }
-import ./backlog { Backlog }
+import ./backlog { Backlog, Instruction }
 import ./disks { Disks, spares_all, spares_others }
 import ./events { CrashPoint, Event, Message, Node }
 import ./house { Account }
 import ./messages { Reply, Request, Subscriber }
 import ./network
-import ./outbox { Outbox, Update, can_update, is_updated }
+import ./outbox { Outbox, Resolution, Update, can_update, is_updated }
 import ./people
 import ./publisher { Decision, Timer }
 import ./scenario { Scenario }
@@ -50,7 +50,7 @@ type Simulator {
   rng: Rng,
   is_scripted: Bool = false,
   backlog: Backlog = Backlog(),
-  // The script's calls that wait for each publisher to restart.
+  // The script's calls and visits that wait for each publisher to restart.
   turned_away: Map<Node, List<Happening>> = Map(),
   agenda: Agenda<Happening> = Agenda(),
   disks: Disks = Disks(),
@@ -60,6 +60,9 @@ type Simulator {
   events: List<Event> = [],                        // Those that haven't been reported yet.
 }
 
+// What's left when a run is over. A script's decisions that weren't used are given by their lines.
+pub data Ending { disks: Disks, unused_decisions: Map<Subscriber, List<Int>> }
+
 // Runs until nothing is left to happen, and reports each event with its time. It may use no
 // port, so a real clock or outside randomness in a run wouldn't compile.
 pub fn run<E>(
@@ -67,7 +70,7 @@ pub fn run<E>(
   seed: Int,
   report: fn(Duration, Event) fails E,
   script: Script? = none,
-) -> Disks uses nothing {
+) -> Ending uses nothing {
   var simulator = Simulator { scenario, rng: random.new(seed) }
   simulator.plan(script)
   while simulator.agenda.next() is some(happening) {
@@ -76,7 +79,7 @@ pub fn run<E>(
     simulator.events.clear()
   }
 
-  simulator.disks
+  Ending { unused_decisions: simulator.backlog.decision_lines(), disks: take simulator.disks }
 }
 
 fn Simulator.plan(edit self, script: Script? = none) {
@@ -109,7 +112,7 @@ fn Simulator.handle(edit self, take happening: Happening) {
   // Whatever happens for one subscriber leaves every other outbox and account alone. A crash or a
   // restart leaves them all alone.
   claim match happening {
-    :line(Line { action: :change(subscriber, _), .. }) => {
+    :line(Line { action: :change(subscriber, _) | :decision(subscriber, _, _), .. }) => {
       spares_others(old @disks, @disks, subscriber)
     }
     :call(subscriber) | :clerk_visit(subscriber) => spares_others(old @disks, @disks, subscriber)
@@ -123,6 +126,7 @@ fn Simulator.handle(edit self, take happening: Happening) {
     :line(Line { action: :change(subscriber, _), .. }) | :call(subscriber) => {
       takes_call(old self, self, subscriber)
     }
+    :line(Line { action: :decision(_, _, _), .. }) => true
     :clerk_visit(subscriber) => releases_hold(old self, self, subscriber)
     :timer(timer, crashes_so_far) => resends(old self, self, timer, crashes_so_far)
     :arrival(:request(request)) => answers_request(old self, self, request)
@@ -146,6 +150,10 @@ fn Simulator.take_line(edit self, line: Line) {
     :change(subscriber, change) => {
       @backlog.add_change(subscriber, change)
       @take_call(subscriber)
+    }
+    :decision(subscriber, number, resolution) => {
+      @backlog.add_decision(subscriber, number, Instruction { line: line.number, resolution })
+      if not @scenario.no_clerk { @visit(subscriber) }
     }
   }
 }
@@ -196,12 +204,28 @@ fn Simulator.visit(edit self, subscriber: Subscriber) {
 
   outbox = @outbox(subscriber)
   reason = outbox.hold else return
-  (serial, rejected) = (outbox.serial, copy outbox.queue[0].change)
-  decision = Decision { serial, resolution: people.clerks_resolution(rejected, reason, edit @rng) }
-  effects = publisher.on_decision(subscriber, @outbox(subscriber), decision)
-  if not @run_publisher(subscriber, effects) {
+  held = copy outbox.queue[0]
+  if @is_scripted {
+    @use_scripted_decision(subscriber, held.number)
+  } else if not @resolve(subscriber, people.clerks_resolution(held.change, reason, edit @rng)) {
     @add_within(longest_retry, :clerk_visit(subscriber))
   }
+}
+
+// If no decision about the held change is due, the line that gives one will bring the clerk back.
+fn Simulator.use_scripted_decision(edit self, subscriber: Subscriber, held_number: Int) {
+  decision = @backlog.next_decision(subscriber, held_number) else return
+  if @resolve(subscriber, decision.resolution) {
+    @backlog.remove_decision(subscriber, held_number)
+  } else {
+    @wait_for_restart(subscriber, :clerk_visit(subscriber))
+  }
+}
+
+// Returns whether the publisher saved the clerk's decision.
+fn Simulator.resolve(edit self, subscriber: Subscriber, take resolution: Resolution) -> Bool {
+  decision = Decision { serial: @outbox(subscriber).serial, resolution }
+  @run_publisher(subscriber, publisher.on_decision(subscriber, @outbox(subscriber), decision))
 }
 
 fn Simulator.fire(edit self, timer: Timer, crashes_so_far: Int) {
@@ -268,8 +292,12 @@ fn Simulator.save_outbox(edit self, subscriber: Subscriber, update: Update) {
     @disks.save_outbox(@scenario.publisher_of(subscriber), subscriber, update)
   }
 
-  if update is :hold(_) and not @scenario.no_clerk and not @is_scripted {
-    @add_within(@scenario.clerk_time, :clerk_visit(subscriber))
+  if update is :hold(_) and not @scenario.no_clerk {
+    if @is_scripted {
+      @agenda.add(0s, :clerk_visit(subscriber))
+    } else {
+      @add_within(@scenario.clerk_time, :clerk_visit(subscriber))
+    }
   }
 }
 

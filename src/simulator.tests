@@ -5,7 +5,7 @@ fn events_of(scenario: Scenario, seed: Int) -> List<(Duration, Event)> {
 }
 
 fn outboxes_after(scenario: Scenario, seed: Int) -> List<Outbox> {
-  run(scenario, seed, (_, _) => {}).outboxes.values().flat_map(outboxes => outboxes.values())
+  run(scenario, seed, (_, _) => {}).disks.outboxes.values().flat_map(outboxes => outboxes.values())
 }
 
 test "the same seed gives the same run, and another seed gives another" {
@@ -37,7 +37,7 @@ test "with no clerk, the held outboxes fill up, and all the others empty" {
 }
 
 test "a subscriber's outbox is on one publisher's disk" {
-  disks = run(Scenario { publishers: 2, subscribers: 5 }, 1, (_, _) => {})
+  disks = run(Scenario { publishers: 2, subscribers: 5 }, 1, (_, _) => {}).disks
   expect disks.outboxes[1].keys().map(subscriber => Int(subscriber)).sorted() == [1, 3, 5]
   expect disks.outboxes[2].keys().map(subscriber => Int(subscriber)).sorted() == [2, 4]
 }
