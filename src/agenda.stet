@@ -25,9 +25,13 @@ pub fn Agenda.add(edit self, wait: Duration, take item: T) {
 // Moves the clock on to the next item, and returns it.
 pub fn Agenda.next(edit self) -> T? {
   Appointment { at, item, .. } = try @appointments.pop(comes_first)
-  if at > end_of_time { fail OutOfTime {} }
+  check_reachable(at)
   @now = at
   item
+}
+
+pub fn check_reachable(at: Duration) {
+  if at > end_of_time { fail OutOfTime {} }
 }
 
 // Ties go to the item that was added first, so a run doesn't depend on how the heap breaks them.

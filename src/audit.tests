@@ -456,7 +456,7 @@ test "with lying disks, the audit fails just the runs that did harm" (
 
 // Audits events that all happen a minute into a scripted run.
 fn audited_against(text: Str, events: [Event], scenario: Scenario = Scenario {}) -> Audit {
-  var audit = Audit(scenario, script.parse(text))
+  var audit = Audit(scenario, script.parse(text, scenario.publishers))
   for event in events { audit.watch(1m, event) }
   audit
 }

@@ -19,7 +19,7 @@ data Options {
   runs: Positive = 1,  // how many runs to make, with one seed after another
   trace: Bool,         // print every event
   follow: Positive?,   // print the events that concern this one subscriber
-  script: cli.File?,   // take the changes and the clerk's decisions from this file
+  script: cli.File?,   // take the changes, the clerk's decisions and outages from this file
   records: Bool,       // print where each subscriber ends up, in place of the report
   scenario: Scenario,
 }
@@ -102,7 +102,7 @@ fn load_script(edit options: Options) -> Script? {
     fail cli.invalid("outbox", "{system.unquoted_line(option)} can't be used with --script")
   }
 
-  loaded = script.parse(io.read_text(path))
+  loaded = script.parse(io.read_text(path), options.scenario.publishers)
   if not is_given("--duration") { options.scenario.duration = loaded.default_duration() }
   loaded
 }

@@ -318,6 +318,50 @@ test "a decision for a change that the file lacks is refused" with scenarios {
   })
 }
 
+test "everything catches up after outages, however long after --duration they end" with scenarios {
+  day = """
+    0s down publisher 1 10m
+    5m down publisher 1 1m
+    1s 3 start 1 Oak St
+    2s 3 move 2 Oak St
+    3s 3 suspend
+    4s 3 move 3 Oak St
+    5s 3 suspend
+    6s 3 start 4 Oak St
+    7s clerk 3 #5 withdraw
+    9m down house 1d
+    20m 2 start 8 Birch St
+    21m 2 suspend
+
+    """
+  stdout = """
+    subscriber 2: suspended at "8 Birch St"
+    subscriber 3: active at "4 Oak St"
+
+    """
+  with_tool(() => {
+    expect run_script(day, "--records --publishers 2 --duration 10s") == CommandResult { stdout }
+  })
+}
+
+test "an outage of a publisher that doesn't exist is refused" with scenarios {
+  stderr = "outbox: line 1: that publisher's number is above --publishers\n"
+  with_tool(() => {
+    day = "0s down publisher 3 1m"
+    expect run_script(day, "--publishers 2") == CommandResult { exit_code: 2, stderr }
+    expect run_script(day, "--crashes 0").stdout.contains("crashes     1 at publishers, 0 at the")
+  })
+}
+
+test "a script that's too long for the clock is refused before it runs" with scenarios {
+  stderr = "outbox: the run would outlast the simulated clock's 30,000 years\n"
+  last = each("31000y 1 suspend", "0s down house 31000y", "30000y down house 30000y")
+  with_tool(() => {
+    expect run_script("0s 1 start 1 Oak St\n{last}", "--trace")
+      == CommandResult { exit_code: 2, stderr }
+  })
+}
+
 test "--follow takes any of a script's subscribers" with scenarios {
   with_tool(() => {
     lines = run_script("0s 1 suspend\n7s 99 suspend", "--follow 99 --crashes 0").stdout.lines()

@@ -22,8 +22,9 @@ spec fn releases_hold(before: Simulator, after: Simulator, subscriber: Subscribe
 spec fn resends(before: Simulator, after: Simulator, timer: Timer, crashes_so_far: Int) -> Bool {
   node = before.node_of(timer.subscriber)
   outbox = before.outbox(timer.subscriber)
-  is_void = crashes_so_far != (before.machines.get(node)?.crashes_so_far else 0)
-    or before.agenda.now > max(before.scenario.duration, before.last_progress) + patience
+  has_given_up = before.agenda.now > max(before.scenario.duration, before.last_progress) + patience
+    and before.agenda.now > (before.machines.get(:house)?.outage_end else 0s) + patience
+  is_void = has_given_up or crashes_so_far != (before.machines.get(node)?.crashes_so_far else 0)
   if not before.is_working(node) or is_void or not outbox.awaits(timer.serial) { return true }
   any event in after.events {
     event is :sent(:request(request))

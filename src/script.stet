@@ -1,5 +1,6 @@
 // Reads the file that --script names.
 import time
+import ./events { Node }
 import ./messages { Subscriber }
 import ./outbox { Resolution }
 import ./scenario { Period }
@@ -10,7 +11,10 @@ const aftermath = 2m
 
 const separators = ascii_set(" \t")
 
-pub type Action = change(Subscriber, Change) | decision(Subscriber, change_number: Int, Resolution)
+pub type Action =
+  | change(Subscriber, Change)
+  | decision(Subscriber, change_number: Int, Resolution)
+  | outage(Node, length: Period)
 
 // `number` counts every line of the file, from 1.
 pub data Line { number: Int, at: Period, action: Action }
@@ -20,22 +24,27 @@ pub data Script { lines: List<Line> }
 
 pub data BadLine { number: Int, problem: Problem }
 
-pub table Problem | message: LogLine {
-  bad_time        | "expected a length of time, such as 250ms, 30s or 1h30m"
-  bad_subscriber  | "expected a subscriber's number, from 1"
-  bad_change      | "expected start, suspend or move"
-  bad_number      | "expected a change's number, such as #1"
-  bad_decision    | "expected correct or withdraw"
-  extra_words     | "it has too many words"
-  no_such_change  | "the file has no such change for that subscriber"
+pub table Problem   | message: LogLine {
+  bad_time          | "expected a length of time, such as 250ms, 30s or 1h30m"
+  bad_subscriber    | "expected a subscriber's number, from 1"
+  bad_change        | "expected start, suspend or move"
+  bad_number        | "expected a change's number, such as #1"
+  bad_decision      | "expected correct or withdraw"
+  bad_node          | "expected house, or publisher and its number"
+  extra_words       | "it has too many words"
+  no_such_change    | "the file has no such change for that subscriber"
+  no_such_publisher | "that publisher's number is above --publishers"
 }
 
-pub fn parse(text: Str) -> Script {
+pub fn parse(text: Str, publishers: Int) -> Script {
   var lines = List<Line>()
   for index, content in text.lines() {
     if content.is_blank() or content.trim().starts_with("#") { continue }
     number = index + 1
-    line = parse_line(number, content) catch Problem(problem) { fail BadLine { number, problem } }
+    line = parse_line(number, content, publishers) catch Problem(problem) {
+      fail BadLine { number, problem }
+    }
+
     lines.push(line)
   }
 
@@ -58,17 +67,22 @@ fn check_decisions(lines: [Line]) {
   }
 }
 
-// The time of the latest line.
-pub fn Script.end(self) -> Duration { @lines.map(line => line.at).max() else 0s }
+// The latest time of a line, or of an outage's end.
+pub fn Script.end(self) -> Duration { @lines.map(line => line.end()).max() else 0s }
 
 pub fn Script.default_duration(self) -> Duration { @end() + aftermath }
 
-fn parse_line(number: Int, content: Str) -> Line {
+fn Line.end(self) -> Duration {
+  if @action is :outage(_, length) { @at + length } else { @at }
+}
+
+fn parse_line(number: Int, content: Str, publishers: Int) -> Line {
   var words = Words { rest: content.trim() }
   at = parse_period(words.next())
   who = words.next()
   action = match who {
     "clerk" => parse_decision(edit words)
+    "down" => Action.outage(parse_node(edit words, publishers), parse_period(words.next()))
     else => Action.change(parse_subscriber(who), parse_change(edit words))
   }
 
@@ -110,6 +124,15 @@ fn parse_decision(edit words: Words) -> Action {
     "withdraw" => :decision(subscriber, change_number, :withdraw)
     else => fail Problem.bad_decision
   }
+}
+
+fn parse_node(edit words: Words, publishers: Int) -> Node {
+  kind = words.next()
+  if kind == "house" { return :house }
+  if kind != "publisher" { fail Problem.bad_node }
+  number = parse_positive(words.next()) else fail Problem.bad_node
+  if number > publishers { fail Problem.no_such_publisher }
+  :publisher(number)
 }
 
 // What's left of a line, trimmed.

@@ -1,10 +1,11 @@
-fn action_of(text: Str) -> Action { parse(text).lines[0].action }
+fn action_of(text: Str) -> Action { parse(text, 3).lines[0].action }
 
 test "a line has a time, a subscriber and a change, and its number counts every line" {
-  expect parse("# Monday\r\n\r\n1m30s 10 suspend\r\n \t\n  # later\n\t0 9 move 3 Elm St").lines == [
-    Line { number: 3, at: 90s, action: :change(Subscriber(10), :suspend) },
-    Line { number: 6, at: 0s, action: :change(Subscriber(9), :move("3 Elm St")) },
-  ]
+  expect parse("# Monday\r\n\r\n1m30s 10 suspend\r\n \t\n  # later\n\t0 9 move 3 Elm St", 3).lines
+    == [
+      Line { number: 3, at: 90s, action: :change(Subscriber(10), :suspend) },
+      Line { number: 6, at: 0s, action: :change(Subscriber(9), :move("3 Elm St")) },
+    ]
 }
 
 test "an address is the rest of the line, trimmed, and may be blank" {
@@ -34,8 +35,16 @@ test "a malformed line is named, with its problem" {
     ("5s clerk 1 #1 correct", Problem.bad_change),
     ("5s clerk 1 #1 correct suspend now", Problem.extra_words),
     ("5s clerk 1 #1 withdraw it", Problem.extra_words),
+    ("5s down", Problem.bad_node),
+    ("5s down clerk 1m", Problem.bad_node),
+    ("5s down publisher 1m", Problem.bad_node),
+    ("5s down publisher 0 1m", Problem.bad_node),
+    ("5s down publisher 4 1m", Problem.no_such_publisher),
+    ("5s down house", Problem.bad_time),
+    ("5s down house -1m", Problem.bad_time),
+    ("5s down house 1m 30s", Problem.extra_words),
   )
-  _ = parse("# a slip\n\n0s 1 suspend\n{line}\nworse") catch BadLine(bad) {
+  _ = parse("# a slip\n\n0s 1 suspend\n{line}\nworse", 3) catch BadLine(bad) {
     expect bad == BadLine { number: 4, problem }
     return
   }
@@ -49,13 +58,20 @@ test "a decision names one of its subscriber's changes, wherever that is in the 
   expect action_of("0s\tclerk 5\t#1  correct move #2 Oak St {changes}")
     == :decision(Subscriber(5), 1, :correct(:move("#2 Oak St")))
 
-  expect parse("0s clerk {each("4 #3", "5 #2", "6 #1")} withdraw{changes}") fails BadLine {
+  expect parse("0s clerk {each("4 #3", "5 #2", "6 #1")} withdraw{changes}", 3) fails BadLine {
     number: 1,
     problem: :no_such_change,
   }
 }
 
+test "an outage names a node and a length" {
+  expect action_of("9m down house 1d") == :outage(:house, 24h)
+  expect action_of("0s\tdown  publisher 3\t0s ") == :outage(:publisher(3), 0s)
+}
+
 test "by default, the faults last until 2 minutes after the script's end" {
-  expect parse("").default_duration() == 2m
-  expect parse("1h 1 suspend\n5s 2 suspend").default_duration() == 62m
+  expect parse("", 3).default_duration() == 2m
+  expect parse("1h 1 suspend\n5s 2 suspend", 3).default_duration() == 62m
+  expect parse("1m down house 2h\n1h 1 suspend", 3).default_duration() == 123m
+  expect parse("1h clerk 1 #1 withdraw\n0s 1 suspend", 3).default_duration() == 62m
 }

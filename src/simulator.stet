@@ -22,8 +22,9 @@ const longest_downtime = 3s
 // The longest that a subscriber or a clerk waits to try again, after a publisher has let them down.
 const longest_retry = 5s
 
-// Once the faults are over, sound nodes never resend for this long with nothing to show for it. So
-// the simulator then lets their timers lapse, and the audit finds what was left undone.
+// Once the faults and the house's outages are over, sound nodes never resend for this long with
+// nothing to show for it. So the simulator then lets their timers lapse, and the audit finds what
+// was left undone.
 const patience = 1m
 
 // The machine that a node runs on.
@@ -33,6 +34,7 @@ type Machine {
   // A crash waits for the node's next step, which is where it can do harm. Crashes that come due
   // meanwhile merge with it, or a backlog of them would keep the node down long after the duration.
   is_crash_due: Bool = false,
+  outage_end: Duration = 0s,  // The latest end of the outages that have begun.
 }
 
 // Something that's due to happen.
@@ -84,6 +86,7 @@ pub fn run<E>(
 
 fn Simulator.plan(edit self, script: Script? = none) {
   if script is some(given) {
+    agenda.check_reachable(given.end())  // Or it might resend for ages before it found out.
     @is_scripted = true
     for line in given.lines { @agenda.add(line.at, :line(line)) }
   } else {
@@ -118,7 +121,8 @@ fn Simulator.handle(edit self, take happening: Happening) {
     :call(subscriber) | :clerk_visit(subscriber) => spares_others(old @disks, @disks, subscriber)
     :timer(timer, _) => spares_others(old @disks, @disks, timer.subscriber)
     :arrival(message) => spares_others(old @disks, @disks, message.subscriber())
-    :crash(_) | :restart(_) => spares_all(old @disks, @disks)
+    :line(Line { action: :outage(_, _), .. }) | :crash(_) | :restart(_) =>
+      spares_all(old @disks, @disks)
   }
 
   // A node that's working does its part at once, whoever else is held.
@@ -126,7 +130,7 @@ fn Simulator.handle(edit self, take happening: Happening) {
     :line(Line { action: :change(subscriber, _), .. }) | :call(subscriber) => {
       takes_call(old self, self, subscriber)
     }
-    :line(Line { action: :decision(_, _, _), .. }) => true
+    :line(Line { action: :decision(_, _, _) | :outage(_, _), .. }) => true
     :clerk_visit(subscriber) => releases_hold(old self, self, subscriber)
     :timer(timer, crashes_so_far) => resends(old self, self, timer, crashes_so_far)
     :arrival(:request(request)) => answers_request(old self, self, request)
@@ -155,7 +159,15 @@ fn Simulator.take_line(edit self, line: Line) {
       @backlog.add_decision(subscriber, number, Instruction { line: line.number, resolution })
       if not @scenario.no_clerk { @visit(subscriber) }
     }
+    :outage(node, length) => @begin_outage(node, length)
   }
+}
+
+// A node that's down already has its restart on the agenda.
+fn Simulator.begin_outage(edit self, node: Node, length: Duration) {
+  edit machine = @machine(node)
+  machine.outage_end = max(machine.outage_end, @agenda.now + length)
+  if machine.is_up { @crash(node, :after_acting) }
 }
 
 // A subscriber calls their publisher to make a change.
@@ -234,7 +246,8 @@ fn Simulator.fire(edit self, timer: Timer, crashes_so_far: Int) {
 
   // A timer doesn't survive a crash.
   if crashes_so_far != @machine(@node_of(timer.subscriber)).crashes_so_far { return }
-  if @agenda.now > max(@scenario.duration, @last_progress) + patience { return }
+  quiet_since = max(max(@scenario.duration, @last_progress), @machine(:house).outage_end)
+  if @agenda.now > quiet_since + patience { return }
   @run_publisher(timer.subscriber, publisher.on_timer(@outbox(timer.subscriber), timer))
 }
 
@@ -367,6 +380,12 @@ fn Simulator.crash(edit self, node: Node, point: CrashPoint) {
 // The house has nothing to do when it comes back, since the publishers will resend.
 fn Simulator.restart(edit self, node: Node) {
   claim spares_all(old @disks, @disks)
+
+  outage_left = @machine(node).outage_end - @agenda.now
+  if outage_left > 0s {
+    @agenda.add(outage_left, :restart(node))
+    return
+  }
 
   @machine(node).is_up = true
   @last_progress = @agenda.now

@@ -206,3 +206,39 @@ test "other people's holds leave a run the same, event for event" (seed: Int) {
   simulator.plan()
   expect simulator.run_to_end() == events_of(scenario, seed)
 }
+
+// With no drawn faults.
+fn scripted_events(text: Str, seed: Int) -> List<(Duration, Event)> {
+  scenario = Scenario { duration: 0s, crashes: 0 }
+  var events = List<(Duration, Event)>()
+  _ = run(scenario, seed, (at, event) => events.push((at, event)), script.parse(text, 3))
+  events
+}
+
+test "outages that overlap or touch keep a node down until the last one ends" {
+  text = "1m down house 10m\n2m down house 1m\n5m down house 15m\n20m down house 1m"
+  expect scripted_events(text, each(0..5))
+    == [(1m, :crashed(:house, :after_acting)), (21m, :restarted(:house))]
+}
+
+test "a decision is carried out as soon as it's due, its change is held and the publisher is up" {
+  (rest, expected) = each(
+    ("0s clerk 1 #1 withdraw", none),
+    ("1h clerk 1 #1 withdraw", some(1h)),
+    ("1h clerk 1 #1 withdraw\n1h down publisher 1 1h", some(1h)),
+    ("1h down publisher 1 1h\n1h clerk 1 #1 withdraw", some(2h)),
+  )
+  saves = scripted_events("0s 1 suspend\n{rest}", each(0..5))
+    .filter(((_, event)) => event is :publisher_saved(_, _))
+  [_, (held_at, :publisher_saved(_, :hold(_))), (at, withdrawal)] = saves else panic("three saves")
+  expect withdrawal is :publisher_saved(_, :resolve(:withdraw)) and at == (expected else held_at)
+}
+
+test "those who find the publisher down call again when it restarts, in the same order" {
+  text = "0s down publisher 1 3d\n2s 1 suspend\n1s 4 suspend\n3d 7 suspend\n5s 2 suspend"
+  calls = scripted_events(text, each(0..5)).filter_map(((at, event)) => {
+    if event is :publisher_saved(subscriber, :add(_)) { (at, Int(subscriber)) } else { none }
+  })
+
+  expect calls == [(5s, 2), (72h, 4), (72h, 1), (72h, 7)]
+}
