@@ -40,3 +40,28 @@ code=0
 "$PROGRAM" --dropped-saves 2 --runs 100 > out || code=$?
 test "$code" = 1
 grep -q '^BROKEN' out
+
+# A large script: each of 100,000 subscribers is held, and most wait days for a publisher to restart.
+awk 'BEGIN {
+  print "0s down publisher 1 3d\n1h down publisher 2 5d"
+  for (n = 100000; n >= 1; n--) {
+    print n "s", n, "move", n, "Oak St\n" n "s", n, "suspend"
+    print "0s clerk", n, "#1 correct start", n, "Oak St"
+  }
+}' > day.txt
+passes '200000 made, 200000 applied' --script day.txt --crashes 1000
+timeout 40 "$PROGRAM" --script day.txt --records > out
+awk 'BEGIN { for (n = 1; n <= 100000; n++) print "subscriber " n ": suspended at \"" n " Oak St\"" }' |
+  cmp - out
+
+# One subscriber's many calls and decisions wait for a publisher, and then for the house.
+awk 'BEGIN {
+  print "0s down publisher 1 7d\n0s down house 14d"
+  for (n = 1; n <= 100000; n++) print "1s 1 suspend\n2s clerk 1 #" n " withdraw"
+}' > day.txt
+passes '100000 withdrawn, 0 waiting' --script day.txt --duration 10s
+
+code=0
+"$PROGRAM" --script . > out 2> err || code=$?
+test "$code" = 2
+test ! -s out
