@@ -1,5 +1,5 @@
 // Reads the file that --script names.
-import time
+import cli
 import ./events { Node }
 import ./messages { Subscriber }
 import ./outbox { Resolution }
@@ -90,9 +90,18 @@ fn parse_line(number: Int, content: Str, publishers: Int) -> Line {
   Line { number, at, action }
 }
 
+data PeriodOption { duration: Period }
+
+PeriodOption is cli.Cli
+
+// This goes through cli, so that it accepts just what --duration does. `time.parse_duration` would
+// round away what's finer than the clock.
 fn parse_period(word: Str) -> Period {
-  length = time.parse_duration(word) else fail Problem.bad_time
-  Period.of(length) else fail Problem.bad_time
+  option = cli.parse<PeriodOption>("outbox", ["--duration={word}"]) catch _ {
+    fail Problem.bad_time
+  }
+
+  option.duration
 }
 
 fn parse_subscriber(word: Str) -> Subscriber {

@@ -19,6 +19,7 @@ test "a malformed line is named, with its problem" {
   (line, problem) = each(
     ("5 1 suspend", Problem.bad_time),
     ("-1s 1 suspend", Problem.bad_time),
+    ("1500ns 1 suspend", Problem.bad_time),
     ("5s", Problem.bad_subscriber),
     ("5s 0 suspend", Problem.bad_subscriber),
     ("5s -1 suspend", Problem.bad_subscriber),
