@@ -28,8 +28,8 @@ fn wishes_in(script: Script) -> Map<Subscriber, Wishes> {
 
 // This comes before the ledger takes the save into account.
 fn Audit.watch_script(edit self, now: Duration, event: Event) {
-  :publisher_saved(subscriber, update) = event else return
   edit all_wishes = @wishes else return
+  :publisher_saved(subscriber, update) = event else return
   edit wishes = all_wishes.get_or_insert(subscriber, Wishes {})
   ledger = @ledgers.get_or_insert(subscriber, Ledger { subscriber })
   match update {

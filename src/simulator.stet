@@ -39,7 +39,8 @@ type Machine {
 
 // Something that's due to happen.
 type Happening =
-  | line(Line)  // Its time has come.
+  // Its time has come. A Line in place would make a drawn run's agenda larger.
+  | line(Frozen<Line>)
   | call(Subscriber)
   | clerk_visit(Subscriber)
   | timer(Timer, crashes_so_far: Int)
@@ -88,7 +89,7 @@ fn Simulator.plan(edit self, script: Script? = none) {
   if script is some(given) {
     agenda.check_reachable(given.end())  // Or it might resend for ages before it found out.
     @is_scripted = true
-    for line in given.lines { @agenda.add(line.at, :line(line)) }
+    for line in given.lines { @agenda.add(line.at, :line(Frozen.of(line))) }
   } else {
     for _ in 0..@scenario.changes {
       subscriber = Subscriber(@rng.below(@scenario.subscribers) + 1)
@@ -246,8 +247,8 @@ fn Simulator.fire(edit self, timer: Timer, crashes_so_far: Int) {
 
   // A timer doesn't survive a crash.
   if crashes_so_far != @machine(@node_of(timer.subscriber)).crashes_so_far { return }
-  quiet_since = max(max(@scenario.duration, @last_progress), @machine(:house).outage_end)
-  if @agenda.now > quiet_since + patience { return }
+  is_overdue = @agenda.now > max(@scenario.duration, @last_progress) + patience
+  if is_overdue and @agenda.now > @machine(:house).outage_end + patience { return }
   @run_publisher(timer.subscriber, publisher.on_timer(@outbox(timer.subscriber), timer))
 }
 
