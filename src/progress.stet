@@ -15,7 +15,40 @@ spec fn takes_call(before: Simulator, after: Simulator, subscriber: Subscriber) 
 
 spec fn releases_hold(before: Simulator, after: Simulator, subscriber: Subscriber) -> Bool {
   if not before.is_working(before.node_of(subscriber)) { return true }
-  after.outbox(subscriber).hold is none
+  had = before.outbox(subscriber)
+  is_undecided = before.is_scripted
+    and had.hold is not none
+    and before.backlog.decisions_on(subscriber, had.queue[0].number).size == 0
+  is_undecided or after.outbox(subscriber).hold is none
+}
+
+// With an honest disk, a script's call does nothing, or moves the oldest change that's due from the
+// backlog to the outbox. A crash can't leave it in both, or in neither.
+spec fn keeps_scripts_order(before: Simulator, after: Simulator, subscriber: Subscriber) -> Bool {
+  if not before.is_scripted or before.scenario.dropped_saves > 0 { return true }
+  (had, has) = (before.outbox(subscriber), after.outbox(subscriber))
+  (due, left) = (before.backlog.changes_of(subscriber), after.backlog.changes_of(subscriber))
+  (identical(has, had) and left == due)
+    or (due.size > 0
+      and left == due[1..]
+      and has.queue.size > 0
+      and has.queue[has.queue.size - 1].change == due[0]
+      and is_updated(had, :add(has.queue[has.queue.size - 1]), has))
+}
+
+// With an honest disk, a script's visit does nothing, or carries out the first decision that's due
+// for the held change and uses up just that one. A crash can't do one without the other.
+spec fn uses_one_decision(before: Simulator, after: Simulator, subscriber: Subscriber) -> Bool {
+  if not before.is_scripted or before.scenario.dropped_saves > 0 { return true }
+  (had, has) = (before.outbox(subscriber), after.outbox(subscriber))
+  if identical(has, had) and identical(after.backlog, before.backlog) { return true }
+  if had.hold is none { return false }
+  number = had.queue[0].number
+  due = before.backlog.decisions_on(subscriber, number)
+  due.size > 0
+    and is_updated(had, :resolve(due[0].resolution), has)
+    and after.backlog.decisions_on(subscriber, number) == due[1..]
+    and backlog.keeps_other_decisions(before.backlog, after.backlog, subscriber, number)
 }
 
 // A timer sends the change that it was set for, unless a crash or the end of the run has voided it.
@@ -75,4 +108,18 @@ spec fn has_carried_out(
     [:send(request), :set_timer(_)] => after.events.has(:sent(:request(request)))
     else => true
   }
+}
+
+// With an honest disk, `has_saved` says whether the step's save was made, whatever crash followed.
+spec fn tells_of_save(
+  before: Simulator,
+  after: Simulator,
+  subscriber: Subscriber,
+  effects: [publisher.Effect],
+  has_saved: Bool,
+) -> Bool {
+  if not has_saved { return identical(after.disks, before.disks) }
+  effects is [:save(update), ..]
+    and (before.scenario.dropped_saves > 0
+      or is_updated(before.outbox(subscriber), update, after.outbox(subscriber)))
 }

@@ -174,6 +174,7 @@ fn Simulator.begin_outage(edit self, node: Node, length: Duration) {
 // A subscriber calls their publisher to make a change.
 fn Simulator.take_call(edit self, subscriber: Subscriber) {
   claim takes_call(old self, self, subscriber)
+  claim keeps_scripts_order(old self, self, subscriber)
   claim spares_others(old @disks, @disks, subscriber)
 
   @disks.enroll(@scenario.publisher_of(subscriber), subscriber)
@@ -213,6 +214,7 @@ fn Simulator.make_drawn_change(edit self, subscriber: Subscriber) {
 // A clerk comes to the publisher to look at a held change.
 fn Simulator.visit(edit self, subscriber: Subscriber) {
   claim releases_hold(old self, self, subscriber)
+  claim uses_one_decision(old self, self, subscriber)
   claim spares_others(old @disks, @disks, subscriber)
 
   outbox = @outbox(subscriber)
@@ -275,6 +277,7 @@ fn Simulator.run_publisher(
   claim spares_others(old @disks, @disks, subscriber)
   claim if effects.all(effect => effect is not :save(_)) { identical(@disks, old @disks) }
   claim has_carried_out(old self, self, subscriber, effects, effects.size)
+  claim tells_of_save(old self, self, subscriber, effects, result)
 
   node = @node_of(subscriber)
   if not @machine(node).is_up { return false }
@@ -283,6 +286,7 @@ fn Simulator.run_publisher(
   for at, effect in effects[..crash_after else effects.size] {
     invariant if at == 0 { identical(@disks, old @disks) }
     invariant has_carried_out(old self, self, subscriber, effects, at)
+    invariant tells_of_save(old self, self, subscriber, effects, has_saved)
 
     match effect {
       :save(update) => {
