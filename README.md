@@ -28,12 +28,17 @@ Build it with `stet build`, which writes tmp/main.
 | read what happened to one subscriber | `tmp/main --follow 2` |
 | see everyone else finish while rejected changes stay held | `tmp/main --no-clerk` |
 | see who is stuck, and why | `tmp/main --no-clerk --records` |
+| run your own changes | `tmp/main --script day.txt --records` |
 | make things much worse | `tmp/main --loss 70 --repeats 50 --delays 50 --crashes 200` |
 | see the audit fail, because the disks lie | `tmp/main --dropped-saves 2` |
 | list the options | `tmp/main --help` |
 
-It exits with 0 if every rule held, 1 if one broke, and 2 for options that it can't use. A million
-changes take about 3 seconds and 200 MB, or 15 seconds and 650 MB with a million subscribers.
+It exits with 0 if every rule held, 1 if one broke, and 2 for options or a script that it can't
+use. A million changes take about 3 seconds and 200 MB, or 15 seconds and 650 MB with a million
+subscribers.
+
+A large drawn run needs a longer `--duration` to meet the faults. They stop when it's over, so with
+`--changes 1000000` and the default 2 minutes, nearly every change crosses a sound network.
 
 Here a change is rejected and corrected, and the house crashes before it can acknowledge the
 correction:
@@ -60,6 +65,54 @@ correction:
        3.503  subscriber 1    publisher 1  takes the applied change out of the outbox
     ...
 
+## Running your own changes
+`--script FILE` takes the changes and the clerk's decisions from a file, and adds outages:
+
+    TIME SUBSCRIBER CHANGE
+    TIME clerk SUBSCRIBER #K correct CHANGE
+    TIME clerk SUBSCRIBER #K withdraw
+    TIME down house LENGTH
+    TIME down publisher N LENGTH
+
+CHANGE is `start ADDRESS`, `suspend` or `move ADDRESS`, and an address is the rest of the line,
+trimmed. TIME, from the run's beginning, and LENGTH are written as for `--duration`. Spaces or tabs
+separate words. Blank lines, and lines that begin with `#`, are skipped. Lines are taken in order of
+time, and ties in the file's order.
+
+- Subscribers are any numbers from 1. Each one's changes are #1, #2 and so on.
+- A decision is carried out once its time has come, change #K is held and the publisher is up. If a
+  correction is rejected, that change's next decision is used. A change with none left stays held,
+  which breaks no rule. `--no-clerk` leaves every decision unused.
+- An outage takes the node down as a crash does, for at least LENGTH. Outages may overlap.
+- Drawn faults still apply, by default until 2 minutes after the file's latest time or outage's end.
+  `--duration` limits only them.
+- A malformed line, a publisher that doesn't exist or a decision for a change that the file lacks is
+  refused, by its line number. So are `--changes`, `--subscribers`, `--mistakes` and `--clerk-time`.
+
+`--records` replaces the report of one scripted or drawn run with where each subscriber ends up. If
+a rule broke, it prints the usual report instead.
+
+    $ cat day.txt
+    0s 4 start 9 Elm St
+    1s 4 start 1 Oak St
+    2s 4 suspend
+    3s 1 start 2 Ash St
+    4s 1 move
+    5s 7 start 3 Fir St
+    6s clerk 4 #3 withdraw
+    10m 7 move 4 Fir St
+    $ tmp/main --script day.txt --records
+    subscriber 1: active at "2 Ash St"
+      held #2 (move to ""): the address is blank
+    subscriber 4: active at "9 Elm St"
+      held #2 (start at "1 Oak St"): the subscription is already active
+      waiting #3 (suspend)
+      unused decision on line 7
+    subscriber 7: active at "4 Fir St"
+
+A script of two million lines takes about 20 seconds and 1.2 GB. While the house is down, every
+resend is simulated, so three days of that with 1,000 subscribers waiting take about 15 seconds.
+
 ## How it works
 - A publisher saves each change in its subscriber's outbox. It sends only the oldest, as a
   **request** with a serial number, and resends it after 250 ms, then twice as long each time, up
@@ -73,6 +126,10 @@ The nodes' rules are in src/publisher.stet, src/outbox.stet, src/house.stet and
 src/subscription.stet. They see only what's saved, and return a list of effects, which
 src/simulator.stet may cut short with a crash. What they save is in src/disks.stet. src/audit.stet
 checks a run with books of its own, and in src/flow.stet it follows each change from node to node.
+
+src/script.stet reads a script. Once a line's time has come, its change or decision waits in
+src/backlog.stet until the publisher has saved it. The audit compares the run with the script in
+src/fidelity.stet.
 
 ## What's proved
 **The protocol.** src/protocol.stet runs those same rules and disks for any number of subscribers
@@ -92,18 +149,23 @@ That proof has no clock, so it doesn't say when a timer fires or a message gets 
 
 **The simulator's steps.** These are proved of the code that the command runs, one step at a time:
 
-- A step for one subscriber leaves everyone else's outbox and record alone. A crash or a restart
-  changes nobody's.
+- A step for one subscriber leaves everyone else's outbox and record alone. A crash, an outage or a
+  restart changes nobody's.
 - Each request that's sent carries the oldest change in the outbox of the subscriber that it names,
   and that outbox isn't held.
 - Whoever else is held, a node does its part within the step, if it's up, isn't about to crash and
   has an honest disk. The house judges the next request against that subscriber's record, and
   answers it or a repeat of it. A publisher adds one change to a caller's outbox, saves the verdict
-  that it's waiting for, and lifts a hold when a clerk visits. It resends when a timer fires, unless
-  it has crashed since, or the run has given up after a minute with no progress.
+  that it's waiting for, and lifts a hold when a clerk visits, unless a script has no decision due
+  for that change. It resends when a timer fires, unless it has crashed since, or the run has given
+  up after a minute with no progress and no outage of the house.
+- With an honest disk, wherever the publisher crashes, a script's call either leaves the outbox and
+  the caller's backlog as they were, or moves their oldest change from the backlog to the outbox. A
+  script's visit either uses nothing, or carries out the backlog's first decision for the held
+  change, and uses up that one and no other.
 
-These stop at the simulator's agenda. That timers, arrivals and visits are put on it, and come off
-it on time, is only tested.
+These stop at the simulator's agenda. That timers, arrivals, visits and a script's lines are put on
+it, and come off it on time, is only tested.
 
 **The rules by themselves.** The house accepts exactly the valid changes, and gives a true reason
 for each rejection. It never mails to a blank address, and never ends a suspension without a start.
@@ -118,6 +180,10 @@ last one, it checks each wait that NOTES.md lists under "keep flowing". It can't
 clerk's visit that's turned away, it doesn't time a message's trip, and it accepts any resend that
 comes within 8 s.
 
+In a scripted run it also checks that every change in the file is made, in its subscriber's order
+and never early, and no other. Each decision has to be the next for the change that's held, and not
+early, so none is used twice. A change may stay held only with no decision left, or no clerk.
+
 ## What's only tested
 - That a whole run is the same, event for event, with and without other subscribers' holds. This
   covers waits that the audit and the proofs can't see.
@@ -125,5 +191,8 @@ comes within 8 s.
   crashes, and the timers that it sets after a restart.
 - That a subscriber who's turned away calls again, and that each message arrives on time.
 - That a request has just one timer, that the wait between resends doubles, and that runs repeat.
-- The audit itself, and the printed report. The tests give the audit wrong runs to catch, and check
-  that with lying disks it fails just the runs that did harm.
+- That with honest disks, a script's changes and decisions alone decide the records. Generated
+  scripts, under generated faults, are compared with a plain model that has no nodes or network.
+- Reading a script, that a decision is carried out as soon as it can be, and how long an outage lasts.
+- The audit itself, and the printed report and records. The tests give the audit wrong runs to catch,
+  and check that with lying disks it fails just the drawn runs that did harm.

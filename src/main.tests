@@ -228,6 +228,7 @@ test "a script's changes are made in order of time, and ties in the file's order
   })
 }
 
+// This is README.md's example too.
 test "a change with no decision stays held, and breaks no rule" with scenarios {
   day = """
     0s 4 start 9 Elm St
