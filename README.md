@@ -87,7 +87,8 @@ time, and ties in the file's order.
 - Drawn faults still apply, by default until 2 minutes after the file's latest time or outage's end.
   `--duration` limits only them.
 - A malformed line, a publisher that doesn't exist or a decision for a change that the file lacks is
-  refused, by its line number. So are `--changes`, `--subscribers`, `--mistakes` and `--clerk-time`.
+  refused, and named by its line number.
+- `--changes`, `--subscribers`, `--mistakes` and `--clerk-time` can't be used with a script.
 
 `--records` replaces the report of one scripted or drawn run with where each subscriber ends up. If
 a rule broke, it prints the usual report instead.
