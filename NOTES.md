@@ -1,11 +1,14 @@
 # Notes
 
 ## Open questions
-None.
+- Should a cancel be lost, or won, by a slow network or an outage? The ticket cancels a change "if
+  it's waiting behind a held change", but at a given moment that depends on the faults, and rule 8
+  says that the records mustn't. I kept rule 8, so the order of the script's lines decides. See
+  "Cancels" below.
 
 ## Rules that must always hold
 1. **No change is lost.** Once my publisher has saved a valid change, it takes effect, whatever is
-   lost and whoever crashes.
+   lost and whoever crashes, unless I cancel it.
 2. **No change takes effect twice,** even if the house crashes before it acknowledges it.
 3. **My changes take effect in the order that I made them.**
 4. **The house's record of me is right.** It accepts each valid change, and rejects each other one
@@ -14,9 +17,11 @@ None.
    the clerk replaced or withdrew never takes effect.
 6. **Somebody else's rejected change never holds up mine.**
 7. **A run can be repeated.** The same options give the same run, event for event.
-8. **With honest disks, my script's changes and decisions alone decide what `--records` prints,**
-   whatever the seed, the network, the crashes and the outages.
+8. **With honest disks, my script's changes, decisions and cancels alone decide what `--records`
+   prints,** whatever the seed, the network, the crashes and the outages.
 9. **A script's decision is used at most once,** never early, and only on the change that it names.
+10. **A cancelled change never takes effect,** whoever crashes.
+11. **A cancel is never carried out before its time,** and removes only the change that it names.
 
 Rules 1 to 7 hold for drawn and scripted runs alike.
 
@@ -52,10 +57,10 @@ Rules 1 to 7 hold for drawn and scripted runs alike.
   - Unless it crashes, the house at once judges the request and answers it, or a repeat of it, and
     the publisher at once saves the verdict.
   - Only held outboxes have anything left at the end.
-- A dropped save breaks a rule only if it does harm: a change or a clerk's decision is lost, a
-  change is repeated or stuck, or a record ends up wrong. After one, the audit doesn't expect the
-  nodes to act at once for that subscriber, and the house may reject the same request again, which
-  counts as one rejection.
+- A dropped save breaks a rule only if it does harm: a change, a cancel or a clerk's decision is
+  lost, a change is repeated or stuck, or a record ends up wrong. After one, the audit doesn't
+  expect the nodes to act at once for that subscriber, and the house may reject the same request
+  again, which counts as one rejection.
 - Changes may be left waiting at the end only with `--no-clerk`, or at and behind a held change for
   which the script has no decision left.
 - The audit stops at the first broken rule, and `--runs` stops at that seed. The counts cover
@@ -70,7 +75,8 @@ Rules 1 to 7 hold for drawn and scripted runs alike.
 - TIME and LENGTH are one word each, so `1m30s` and not `1m 30s`. A subscriber, a publisher and K
   are plain digits, from 1 to 2^63 - 1.
 - A refusal names the first line that's malformed or has no such publisher. Only if there's none
-  does it name the first decision for a change that the file lacks.
+  does it name the first decision or cancel for a change that the file lacks, or cancel that comes
+  before its change.
 - Changes are numbered, and a change's decisions are used, in order of time and then of line. A
   decision may come before its change.
 - A script's subscriber or clerk who finds the publisher down tries again as soon as it restarts.
@@ -79,3 +85,15 @@ Rules 1 to 7 hold for drawn and scripted runs alike.
 - With `--script`, `--follow` takes any subscriber, even one who isn't in the file.
 - With `--trace` or `--follow`, the records come after the events and a blank line, as the report
   does. They list everyone, whoever is followed.
+
+### Cancels
+- A cancel is used just if its change would be waiting behind a held one at the cancel's line, were
+  messages instant and nodes never down. "Before" and "after" go by time, and then by line.
+  - A cancel that comes before the rejection has reached the publisher waits for it.
+  - A cancel and a decision that are both due are carried out in the script's order. So an earlier
+    decision that frees the change leaves the cancel unused, even if an outage kept the change
+    waiting past the cancel's time.
+- A cancel with the same time as its change is refused if it's on an earlier line.
+- The report keeps its six rules. A cancelled change that comes back, or a cancel that's passed
+  over, breaks the one about the house's records. A cancel that the script doesn't call for loses a
+  change, and one of a change that isn't behind a hold breaks the rule about holds.
