@@ -24,13 +24,21 @@ pub table Rule | statement: Str {
 
 pub data Violation { rule: Rule, subscriber: Subscriber, detail: Text }
 
+// How a change may leave an outbox without taking effect, and what's broken if it comes back.
+table Removal  | rule: Rule {
+  withdrawal   | :held_up
+  cancellation | :right_record
+}
+
 // What the audit knows of one subscriber.
 type Ledger {
   subscriber: Subscriber,
   made: Int = 0,
-  owed: Deque<Entry> = Deque(),  // The changes that have yet to take effect, oldest first.
-  withdrawn: Set<Int> = Set(),   // The numbers of the changes that a clerk withdrew.
-  is_held: Bool = false,         // The oldest owed change was rejected, and no clerk has acted.
+  // The changes that have yet to take effect, oldest first. A cancelled one is only taken out when
+  // it would come to the front.
+  owed: Deque<Entry> = Deque(),
+  removed: Map<Int, Removal> = Map(),  // By change number.
+  is_held: Bool = false,  // The oldest owed change was rejected, and no clerk has acted.
   last_rejected: Request? = none,
   silent_since: Duration = 0s,  // When a request was last sent, or became due.
   has_restarted: Bool = false,  // The publisher has restarted, and not yet resent.
@@ -113,17 +121,33 @@ fn Ledger.publisher_saved(edit self, now: Duration, update: Update) {
       match resolution {
         :correct(change) => @owed[0].change = change
         :withdraw => {
-          @withdrawn.add(@owed[0].number)
-          @owed.pop_front()
+          @removed[@owed[0].number] = :withdrawal
+          @settle_oldest()
         }
       }
 
       @is_held = false
       @silent_since = now
     }
+    :cancel(number) => {
+      if not @is_behind_hold(number) {
+        fail @violation(:held_up, "change #{number} was cancelled, but wasn't behind a held change")
+      }
+
+      @removed[number] = :cancellation
+    }
     // These are the publisher's own bookkeeping. If they're wrong, it shows at the house.
     :acknowledge | :hold(_) => {}
   }
+}
+
+fn Ledger.is_behind_hold(self, number: Int) -> Bool {
+  @is_held and @due() < number <= @made and not @removed.has(number)
+}
+
+fn Ledger.settle_oldest(edit self) {
+  @owed.pop_front()
+  while @owed.first() is some(entry) and @removed.has(entry.number) { @owed.pop_front() }
 }
 
 fn Ledger.judged(edit self, request: Request, account: Account) {
@@ -137,7 +161,7 @@ fn Ledger.judged(edit self, request: Request, account: Account) {
 
   if expected is some(record) {
     @record = record
-    @owed.pop_front()
+    @settle_oldest()
   } else {
     @is_held = true
     @last_rejected = request
@@ -164,8 +188,8 @@ fn Ledger.check_turn(self, entry: Entry) {
   name = "change #{entry.number}"
   due = @due()
   if entry.number > @made { fail @violation(:right_record, "{name} was never made") }
-  if @withdrawn.has(entry.number) {
-    fail @violation(:held_up, "{name} came back after withdrawal")
+  if @removed.get(entry.number) is some(removal) {
+    fail @violation(removal.rule, "{name} came back after {removal.name}")
   }
 
   if entry.number < due {
@@ -187,13 +211,15 @@ fn Ledger.check_turn(self, entry: Entry) {
 
 // An outbox has to end with just the changes that are owed.
 fn Ledger.check_left_over(self, queue: Deque<Entry>) {
-  if queue.first() is some(entry) and entry.number < @due() {
+  for entry in queue {
+    if entry.number >= @due() and not @removed.has(entry.number) { continue }
     stays = "change #{entry.number} is still in the outbox"
-    if @withdrawn.has(entry.number) { fail @violation(:held_up, "{stays} after withdrawal") }
-    fail @violation(:others_flow, "{stays} after it took effect")
+    removal =
+      @removed.get(entry.number) else fail @violation(:others_flow, "{stays} after it took effect")
+    fail @violation(removal.rule, "{stays} after {removal.name}")
   }
 
-  if queue != @owed {
+  if queue != @owed.filter(entry => not @removed.has(entry.number)) {
     fail @violation(:none_lost, "the outbox doesn't hold just the changes that are owed")
   }
 }

@@ -152,6 +152,62 @@ test "it catches a hold that's broken, and a clerk's decision that's ignored" {
   expect audited(held + rest) fails Violation { rule: :held_up, .. }
 }
 
+fn cancelled(number: Int) -> Event { :publisher_saved(ann, :cancel(number)) }
+
+// Ann's first change is held, with two more behind it.
+const stuck: List<Event> = [made(1, move), made(2, start), made(3, start), rejected(1, move)]
+
+test "a cancelled change isn't lost, and the next one takes its turn" {
+  var disks = Disks()
+  disks.save_account(ann, Account { record: started })
+  audited(stuck + [cancelled(2), withdrawn, applied(3, start, started)]).finish(disks)
+  audited(stuck + [cancelled(3), cancelled(2), corrected(start), applied(1, start, started)])
+    .finish(disks)
+  expect audited(stuck + [cancelled(2), withdrawn]).finish(Disks()) fails Violation {
+    rule: :none_lost,
+    ..,
+  }
+}
+
+test "it catches a cancelled change that takes effect, whoever crashes" {
+  node: Node = each(:house, :publisher(1))
+  meanwhile: List<Event> = each([], [:crashed(node, :after_acting), :restarted(node)])
+  var audit = audited(stuck + [cancelled(2)] + meanwhile + [withdrawn])
+  expect audit.watch(0s, applied(2, start, started)) fails Violation { rule: :right_record, .. }
+}
+
+test "it catches a cancel of a change that isn't waiting behind a held one" {
+  events = each(
+    stuck[..3] + [cancelled(2)],
+    stuck + [cancelled(1)],
+    stuck + [cancelled(4)],
+    stuck + [cancelled(2), cancelled(2)],
+    stuck + [withdrawn, cancelled(3)],
+    stuck + [withdrawn, applied(2, start, started), cancelled(2)],
+  )
+  expect audited(events) fails Violation { rule: :held_up, .. }
+}
+
+// Ann's outbox as `stuck` leaves it, but for these cancels.
+fn stuck_disks(cancels: [Int]) -> Disks {
+  var disks = Disks()
+  for event in stuck {
+    if event is :publisher_saved(_, update) { disks.save_outbox(1, ann, update) }
+  }
+
+  disks.save_outbox(1, ann, :hold(:never_started))
+  for number in cancels { disks.save_outbox(1, ann, :cancel(number)) }
+  disks
+}
+
+test "it catches a cancel that leaves its change in the outbox, or takes out another" {
+  audit = audited(stuck + [cancelled(2)], Scenario { no_clerk: true })
+  audit.finish(stuck_disks([2]))
+  expect audit.finish(stuck_disks([])) fails Violation { rule: :right_record, .. }
+  expect audit.finish(stuck_disks([3])) fails Violation { rule: :right_record, .. }
+  expect audit.finish(stuck_disks([2, 3])) fails Violation { rule: :none_lost, .. }
+}
+
 test "it catches a change that's kept waiting when it isn't held" {
   sending = Event.sent(:request(request(1, start)))
   var audit = audited([made(1, start), sending])

@@ -37,7 +37,7 @@ fn Audit.watch_script(edit self, now: Duration, event: Event) {
     :resolve(_) if @scenario.no_clerk => fail ledger.violation(:held_up, "there's no clerk to act")
     // If nothing is held, the ledger will object.
     :resolve(resolution) => if ledger.is_held { wishes.use_decision(ledger, now, resolution) }
-    :acknowledge | :hold(_) => {}
+    :acknowledge | :hold(_) | :cancel(_) => {}
   }
 }
 

@@ -14,8 +14,13 @@ pub type Outbox {
 // What a clerk decides to do with a rejected change.
 pub type Resolution = correct(Change) | withdraw
 
-// One atomic write to an outbox. All but `add` are about its oldest change.
-pub type Update = add(Entry) | acknowledge | hold(Reason) | resolve(Resolution)
+// One atomic write to an outbox. All but `add` and `cancel` are about its oldest change.
+pub type Update =
+  | add(Entry)
+  | acknowledge
+  | hold(Reason)
+  | resolve(Resolution)
+  | cancel(number: Int)
 
 pub fn Outbox.new() -> Outbox { Outbox {} }
 
@@ -24,6 +29,21 @@ pub fn Outbox.is_sending(self) -> Bool { @hold is none and not @queue.is_empty()
 
 // Whether the request with this serial is the one to send, and to keep sending.
 pub fn Outbox.awaits(self, serial: Serial) -> Bool { serial == @serial and @is_sending() }
+
+// Where the change with this number is in the queue, if it's waiting behind a held change.
+pub fn Outbox.place_behind_hold(self, number: Int) -> Int? {
+  if @hold is none { return none }
+
+  // The numbers rise, with gaps where changes were cancelled.
+  var low = 1, high = @queue.size
+  while low < high {
+    middle = low + (high - low) / 2
+    if @queue[middle].number == number { return middle }
+    if @queue[middle].number < number { low = middle + 1 } else { high = middle }
+  }
+
+  none
+}
 
 pub fn Outbox.apply(edit self, update: Update) {
   require update is :add(_) or not @queue.is_empty()
@@ -43,6 +63,9 @@ pub fn Outbox.apply(edit self, update: Update) {
     :resolve(:correct(change)) => {
       @next_request()
       @queue.set(0, Entry { number: @queue[0].number, change })
+    }
+    :cancel(number) => {
+      @queue.remove(@place_behind_hold(number) else panic("only a waiting change is cancelled"))
     }
   }
 }
@@ -71,9 +94,19 @@ pub spec fn is_updated(before: Outbox, update: Update, after: Outbox) -> Bool {
         and after.serial == before.serial + 1
         and after.hold is none
     }
+    :cancel(number) => {
+      before.place_behind_hold(number) is some(at)
+        and queue == had.without(at)
+        and after.serial == before.serial
+        and after.hold == before.hold
+    }
   }
 }
 
 pub spec fn can_update(outbox: Outbox, update: Update) -> Bool {
-  update is :add(_) or not outbox.queue.is_empty()
+  match update {
+    :add(_) => true
+    :acknowledge | :hold(_) | :resolve(_) => not outbox.queue.is_empty()
+    :cancel(number) => outbox.place_behind_hold(number) is not none
+  }
 }

@@ -35,3 +35,28 @@ test "a withdrawal releases the changes behind it" {
   expect outbox.queue.into_list() == [relocation]
   expect outbox.awaits(2)
 }
+
+type Number = Int where 0 <= it <= 10
+
+test "a cancel takes out just the change that it names, and the others keep their numbers" (
+  cancels: List<Number>,
+) {
+  var outbox = Outbox(), left = List<Int>()
+  for number in 1..=9 {
+    outbox.apply(:add(Entry { number, change: :suspend }))
+    left.push(number)
+  }
+
+  outbox.apply(:hold(:never_started))
+  for number in cancels {
+    is_waiting = number != 1 and left.has(number)
+    expect (outbox.place_behind_hold(number) is not none) == is_waiting
+    if is_waiting {
+      outbox.apply(:cancel(number))
+      left.retain(other => other != number)
+    }
+  }
+
+  expect outbox.queue.map(entry => entry.number) == left
+  expect outbox.made == 9 and outbox.serial == 1 and outbox.hold == :never_started
+}

@@ -13,7 +13,7 @@ must only panic explicitly
 import ./disks { Disks }
 import ./house { Account }
 import ./messages { Reply, Request, Subscriber }
-import ./outbox { Outbox, can_update }
+import ./outbox { Outbox, Update, can_update }
 import ./publisher { Decision, Timer }
 import ./scenario { Scenario }
 import ./subscription { Change, Subscription, changed, is_valid }
@@ -22,6 +22,7 @@ import ./subscription { Change, Subscription, changed, is_valid }
 pub type Step =
   | make(Subscriber, Change)
   | decide(Subscriber, Decision)
+  | cancel(Subscriber, number: Int)
   | fire_timer(Size)
   | deliver_request(Size)
   | deliver_reply(Size)
@@ -37,7 +38,7 @@ type State {
   replies: List<Reply> = [],
   // The nodes never see who's watched, or that subscriber's two histories.
   watched: Subscriber,
-  made: List<Change> = [],     // Their changes, in order, as the clerk has left them.
+  made: List<Change> = [],     // Their changes, in order, as the clerk and their cancels left them.
   applied: List<Change> = [],  // Their changes that took effect at the house, in order.
 }
 
@@ -52,7 +53,7 @@ fn State.account(self) -> read Account { @disks.account(@watched) }
 pub type Protocol { state: State }
   // Each change takes effect at most once, in order, and none is skipped.
   claim @state.applied.is_prefix_of(@state.made)
-  // No change leaves the outbox without taking effect, unless a clerk withdraws it.
+  // No change leaves the outbox without taking effect, unless it's withdrawn or cancelled.
   claim if @state.outbox().queue.is_empty() { @state.applied == @state.made }
   // Each change that took effect was valid, and the record is exactly what they lead to.
   claim replay(@state.applied) == @state.account().record
@@ -82,6 +83,10 @@ pub fn Protocol.take_step(edit self, step: Step, crash: Crash) {
     }
     :decide(subscriber, decision) => {
       effects = publisher.on_decision(subscriber, state.outbox_of(subscriber), decision)
+      state.run_publisher(subscriber, effects, crash)
+    }
+    :cancel(subscriber, number) => {
+      effects = publisher.on_cancel(state.outbox_of(subscriber), number)
       state.run_publisher(subscriber, effects, crash)
     }
     :fire_timer(at) => if at < state.timers.size {
@@ -165,15 +170,25 @@ fn State.publisher_does(edit self, subscriber: Subscriber, effect: publisher.Eff
     :send(request) => @requests.push(request)
     :set_timer(timer) => @timers.push(timer)
     :save(update) => {
+      if subscriber == @watched { @note_save(update) }
       @disks.save_outbox(@scenario.publisher_of(subscriber), subscriber, update)
-      if subscriber != @watched { return }
-      match update {
-        :add(entry) => @made.push(entry.change)
-        :resolve(:correct(change)) => @made[@applied.size] = change
-        :resolve(:withdraw) => _ = @made.remove(@applied.size)
-        :acknowledge | :hold(_) => {}
-      }
     }
+  }
+}
+
+// Brings the watched subscriber's history up to date with a save that's about to be made.
+fn State.note_save(edit self, update: Update) {
+  proved require is_possible(self, @watched, :save(update))
+
+  match update {
+    :add(entry) => @made.push(entry.change)
+    :resolve(:correct(change)) => @made[@applied.size] = change
+    :resolve(:withdraw) => _ = @made.remove(@applied.size)
+    :cancel(number) => {
+      place = @outbox().place_behind_hold(number) else panic("the update is possible")
+      _ = @made.remove(@applied.size + place)
+    }
+    :acknowledge | :hold(_) => {}
   }
 }
 
@@ -196,7 +211,8 @@ fn State.house_does(edit self, request: Request, effect: house.Effect) {
   }
 }
 
-// A new change goes last. A clerk's decision about the held change replaces or removes it.
+// A new change goes last. A clerk's decision about the held change replaces or removes it, and a
+// cancel removes the change that it names, if that's behind the held one.
 spec fn made_after(state: State, step: Step) -> [Change] {
   match step {
     :make(subscriber, change) if subscriber == state.watched => state.made + [change]
@@ -209,6 +225,11 @@ spec fn made_after(state: State, step: Step) -> [Change] {
         :withdraw => state.made.without(state.applied.size)
       }
     }
+    :cancel(subscriber, number)
+        if subscriber == state.watched
+          and state.outbox().place_behind_hold(number) is some(place) => {
+      state.made.without(state.applied.size + place)
+    }
     else => state.made
   }
 }
@@ -219,6 +240,9 @@ spec fn is_possible(state: State, subscriber: Subscriber, effect: publisher.Effe
     and (subscriber != state.watched
       or update is not :resolve(_)
       or state.applied.size < state.made.size)
+    and (subscriber != state.watched
+      or update is not :cancel(_)
+      or state.applied.size + state.outbox().queue.size == state.made.size)
 }
 
 // The record that these changes lead to, or none if one of them is invalid in its turn.

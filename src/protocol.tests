@@ -57,6 +57,22 @@ test "a withdrawn change never takes effect, and the next one does" {
   expect protocol.state.applied == [:start("1 Elm St")] and protocol.state.outbox().queue.is_empty()
 }
 
+test "a cancelled change never takes effect, though the publisher crashes, and the next one does" {
+  var protocol = Protocol(Scenario {}, ann)
+  for change in [Change.move(""), Change.suspend, Change.move("2 Oak St")] {
+    protocol.take_step(:make(ann, change), :no_crash)
+  }
+
+  protocol.round_trip()
+  protocol.take_step(:cancel(ann, 2), each(:no_crash, :between_effects, :after_effects))
+  correction = Decision { serial: 1, resolution: :correct(:start("1 Elm St")) }
+  protocol.take_step(:decide(ann, correction), :no_crash)
+  protocol.round_trip()
+  protocol.round_trip()
+  expect protocol.state.applied == [:start("1 Elm St"), :move("2 Oak St")]
+  expect protocol.state.outbox().queue.is_empty()
+}
+
 type Choice = Int where 0 <= it <= 5
 
 // A second timer would double the resending, which no limit on one timer's wait can see.

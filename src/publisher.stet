@@ -61,6 +61,12 @@ pub fn on_decision(subscriber: Subscriber, outbox: Outbox, decision: Decision) -
   move_on(subscriber, outbox, :resolve(decision.resolution))
 }
 
+// Only a change behind a held one can be cancelled. It was never sent, so the house needn't be
+// told.
+pub fn on_cancel(outbox: Outbox, number: Int) -> List<Effect> {
+  if outbox.place_behind_hold(number) is none { [] } else { [:save(:cancel(number))] }
+}
+
 // After a crash, this is called for each saved outbox that has a request to send.
 pub fn on_restart(subscriber: Subscriber, outbox: Outbox) -> List<Effect> {
   claim are_about(result, subscriber, outbox)

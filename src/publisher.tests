@@ -79,3 +79,11 @@ test "a clerk's decision counts only for the rejected request that it names" {
 test "a restart resends what has no verdict" {
   expect on_restart(ann, outbox_after([])) == [send_now(ann, 1)]
 }
+
+test "a cancel counts only for a change that's waiting behind a held one" {
+  (next, hold) = (Update.add(Entry { number: 2, change: :suspend }), Update.hold(:never_started))
+  expect on_cancel(outbox_after([next, hold]), 2) == [:save(:cancel(2))]
+  expect on_cancel(outbox_after([next, hold]), each(1, 3)).is_empty()
+  expect on_cancel(outbox_after([next]), each(1, 2)).is_empty()
+  expect on_cancel(outbox_after([next, hold, :cancel(2)]), 2).is_empty()
+}

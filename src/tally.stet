@@ -35,7 +35,7 @@ pub fn Tally.count(edit self, event: Event) {
       if resolution is :withdraw { @withdrawn += 1 } else { @corrected += 1 }
       @held.swap_remove(subscriber)
     }
-    :publisher_saved(_, :acknowledge | :hold(_)) => {}
+    :publisher_saved(_, :acknowledge | :hold(_) | :cancel(_)) => {}
     :house_saved(request, account) => if account.verdict is :applied {
       @applied += 1
       if not @held.is_empty() { @applied_during_holds += 1 }

@@ -60,6 +60,7 @@ fn update_text(update: Update) -> Text {
     :hold(_) => "holds the rejected change for a clerk"
     :resolve(:correct(change)) => "corrects the held change to ({change_text(change)})"
     :resolve(:withdraw) => "withdraws the held change"
+    :cancel(number) => "cancels change #{number}"
   }
 }
 

@@ -12,6 +12,8 @@ test "a line says when, about whom, who and what" {
     == `  61.005  subscriber 5    publisher 2  saves change #2 (move to "2 Oak St")`
   expect shown(:publisher_saved(ann, :resolve(:withdraw)))
     == "  61.005  subscriber 5    clerk        withdraws the held change"
+  expect shown(:publisher_saved(ann, :cancel(3)))
+    == "  61.005  subscriber 5    publisher 2  cancels change #3"
   expect shown(:sent(:request(request))).ends_with("publisher 2  sends request 3 (change #2)")
   expect shown(:sent(:reply(Reply { subscriber: ann, serial: 3, verdict: :applied })))
     .ends_with("house        sends reply 3 (applied)")
