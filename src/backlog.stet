@@ -3,13 +3,23 @@ import ./messages { Subscriber }
 import ./outbox { Resolution }
 import ./subscription { Change }
 
-// A clerk's decision, and the line of the file that gives it.
-pub data Instruction { line: Int, resolution: Resolution }
+// A clerk's decision, with its time and the line of the file that gives it.
+pub data Instruction { at: Duration, line: Int, resolution: Resolution }
+
+// A subscriber's cancel of the change with this number, with its time and its line.
+pub data Cancel { at: Duration, line: Int, number: Int }
+
+pub type Kind = decision | cancel
+
+// A line that was never carried out.
+pub data Unused { line: Int, kind: Kind }
 
 pub type Backlog {
   changes: Map<Subscriber, Deque<Change>> = Map(),  // Oldest first.
   // By subscriber and change number, oldest first.
   decisions: Map<(Subscriber, Int), Deque<Instruction>> = Map(),
+  cancels: Map<Subscriber, Deque<Cancel>> = Map(),  // Oldest first.
+  missed_cancels: List<(Subscriber, Cancel)> = [],  // Those whose turn came too late.
 }
 
 pub fn Backlog.new() -> Backlog { Backlog {} }
@@ -66,14 +76,47 @@ pub fn Backlog.remove_decision(edit self, subscriber: Subscriber, number: Int) {
   @decisions[(subscriber, number)].pop_front()
 }
 
-// The lines of each subscriber's decisions that are still here, in rising order.
-pub fn Backlog.decision_lines(self) -> Map<Subscriber, List<Int>> {
-  var lines = Map<Subscriber, List<Int>>()
+pub fn Backlog.add_cancel(edit self, subscriber: Subscriber, cancel: Cancel) {
+  @cancels.get_or_insert(subscriber, Deque()).push_back(cancel)
+}
+
+pub fn Backlog.next_cancel(self, subscriber: Subscriber) -> Cancel? {
+  @cancels.get(subscriber)?.first()
+}
+
+// The subscriber's next cancel, unless a decision about their held change comes before it. Taking
+// the two in the script's order, however late the hold came, keeps the faults out of the records.
+pub fn Backlog.cancel_in_turn(self, subscriber: Subscriber, held_number: Int) -> Cancel? {
+  cancel = try @next_cancel(subscriber)
+  decision = @next_decision(subscriber, held_number) else return cancel
+  if (cancel.at, cancel.line) < (decision.at, decision.line) { cancel } else { none }
+}
+
+// The publisher has saved the subscriber's next cancel, or else has found that it's of no use.
+pub fn Backlog.remove_cancel(edit self, subscriber: Subscriber, is_used: Bool) {
+  cancel = @cancels[subscriber].pop_front() else panic("a cancel is due")
+  if not is_used { @missed_cancels.push((subscriber, cancel)) }
+}
+
+// Each subscriber's decisions and cancels that haven't been carried out, by rising line.
+pub fn Backlog.unused(self) -> Map<Subscriber, List<Unused>> {
+  var lines = Map<Subscriber, List<Unused>>()
   for (subscriber, _), decisions in @decisions {
-    for decision in decisions { lines.get_or_insert(subscriber, []).push(decision.line) }
+    for decision in decisions {
+      lines.get_or_insert(subscriber, []).push(Unused { line: decision.line, kind: :decision })
+    }
   }
 
-  for _, edit theirs in lines { theirs.sort() }
+  var cancels = copy @missed_cancels
+  for subscriber, waiting in @cancels {
+    for cancel in waiting { cancels.push((subscriber, cancel)) }
+  }
+
+  for (subscriber, cancel) in cancels {
+    lines.get_or_insert(subscriber, []).push(Unused { line: cancel.line, kind: :cancel })
+  }
+
+  for _, edit theirs in lines { theirs.sort_by(unused => unused.line) }
   lines
 }
 

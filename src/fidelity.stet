@@ -19,7 +19,7 @@ fn wishes_in(script: Script) -> Map<Subscriber, Wishes> {
         edit theirs = wishes.get_or_insert(subscriber, Wishes {})
         theirs.decisions.get_or_insert(number, Deque()).push_back((line.at, resolution))
       }
-      :outage(_, _) => {}
+      :cancel(_, _) | :outage(_, _) => {}
     }
   }
 

@@ -409,6 +409,116 @@ test "the options for drawing changes are refused with a script, even at their d
   })
 }
 
+test "a cancelled suspension doesn't stop the magazine when the clerk fixes the address"
+    with scenarios {
+  day = """
+    0s 1 start 1 Oak St
+    1m 1 move
+    2m 1 suspend
+    1h 1 cancel #3
+    2h clerk 1 #2 correct move 2 Elm St
+
+    """
+  stdout = "subscriber 1: active at \"2 Elm St\"\n"
+  with_tool(() => {
+    expect run_script(day, "--records {each("", rough)}") == CommandResult { stdout }
+    expect run_script(day, "--trace --crashes 0").stdout
+        .lines()
+        .filter(line => line.contains(" cancels "))
+      == ["3600.000  subscriber 1    publisher 1  cancels change #3"]
+  })
+}
+
+test "a cancel of a held, applied or cancelled change is unused, as is a decision for the last"
+    with scenarios {
+  day = """
+    0s 4 start 9 Elm St
+    1s 4 start 1 Oak St
+    2s 4 suspend
+    3s 4 move 2 Ash St
+    1h 4 cancel #3
+    2h 4 move 3 Fir St
+    3h 4 cancel #3
+    3h clerk 4 #3 withdraw
+    4h 4 cancel #2
+    5h 4 cancel #1
+
+    """
+  stdout = """
+    subscriber 4: active at "9 Elm St"
+      held #2 (start at "1 Oak St"): the subscription is already active
+      waiting #4 (move to "2 Ash St")
+      waiting #5 (move to "3 Fir St")
+      unused cancel on line 7
+      unused decision on line 8
+      unused cancel on line 9
+      unused cancel on line 10
+
+    """
+  with_tool(() => {
+    expect run_script(day, "--records {each("", rough)}") == CommandResult { stdout }
+  })
+}
+
+const day_of_cancels = """
+  0s 2 suspend
+  1m 2 start 5 Ash St
+  2m 2 move 6 Ash St
+  1h 2 cancel #2
+  2h clerk 2 #1 withdraw
+  0s 3 start 8 Fir St
+  1m 3 suspend
+  1h 3 cancel #2
+
+  """
+
+test "a change is judged without the cancelled one before it, and one that got through stands"
+    with scenarios {
+  stdout = """
+    subscriber 2: not started
+      held #3 (move to "6 Ash St"): the subscription never started
+    subscriber 3: suspended at "8 Fir St"
+      unused cancel on line 8
+
+    """
+  with_tool(() => {
+    expect run_script(day_of_cancels, "--records {each("", rough)}") == CommandResult { stdout }
+  })
+}
+
+test "--no-clerk doesn't stop cancels" with scenarios {
+  stdout = """
+    subscriber 2: not started
+      held #1 (suspend): the subscription never started
+      waiting #3 (move to "6 Ash St")
+      unused decision on line 5
+    subscriber 3: suspended at "8 Fir St"
+      unused cancel on line 8
+
+    """
+  with_tool(() => {
+    expect run_script(day_of_cancels, "--records --no-clerk {each("", rough)}")
+      == CommandResult { stdout }
+  })
+}
+
+test "a cancel that's malformed, or comes before its change, is refused" with scenarios {
+  (day, problem) = each(
+    (
+      "0s 1 suspend\n1h 1 cancel #2\n2h 1 start 1 Oak St\n",
+      "line 2: the file makes that change only after this cancel",
+    ),
+    (
+      "0s 1 suspend\n1s 1 start 1 Oak St\n\n1h 1 cancel 2\n",
+      "line 4: expected a change's number, such as #1",
+    ),
+  )
+  with_tool(() => {
+    expect run_script(day, "--records")
+      == CommandResult { exit_code: 2, stderr: "outbox: {problem}\n" }
+  })
+}
+
 // If a change to the simulator alters these runs, update README.md too.
 test "README.md's examples" with scenarios {
   report = """

@@ -24,8 +24,10 @@ pub fn lines(scenario: Scenario, ending: Ending) -> List<Text> {
       )
     }
 
-    if ending.unused_decisions.get(subscriber) is some(unused) {
-      for line in unused { listing.push("  unused decision on line {line}") }
+    if ending.unused.get(subscriber) is some(theirs) {
+      for unused in theirs {
+        listing.push("  unused {unused.kind.name} on line {unused.line}")
+      }
     }
   }
 

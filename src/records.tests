@@ -1,4 +1,5 @@
 import ./audit { Audit, Violation }
+import ./backlog { Unused }
 import ./disks { Disks }
 import ./house { Account }
 import ./scenario { Percent }
@@ -17,14 +18,19 @@ test "subscribers come by rising number, with a held change as last corrected an
   disks.enroll(2, cy)
   disks.save_account(cy, Account { record: :active("2 Ash St") })
 
-  var unused_decisions = Map<Subscriber, List<Int>>()
-  unused_decisions[bob] = [4, 12]
-  expect lines(Scenario {}, Ending { disks, unused_decisions }) == [
+  var unused = Map<Subscriber, List<Unused>>()
+  unused[bob] = [
+    Unused { line: 4, kind: :decision },
+    Unused { line: 7, kind: :cancel },
+    Unused { line: 12, kind: :decision },
+  ]
+  expect lines(Scenario {}, Ending { disks, unused }) == [
     `subscriber 2: active at "2 Ash St"`,
     "subscriber 9: not started",
     `  held #1 (move to ""): the address is blank`,
     `  waiting #2 (start at "1 Oak St")`,
     "  unused decision on line 4",
+    "  unused cancel on line 7",
     "  unused decision on line 12",
     `subscriber 10: suspended at "3 Elm St"`,
   ]

@@ -14,6 +14,7 @@ const separators = ascii_set(" \t")
 pub type Action =
   | change(Subscriber, Change)
   | decision(Subscriber, change_number: Int, Resolution)
+  | cancel(Subscriber, change_number: Int)
   | outage(Node, length: Period)
 
 // `number` counts every line of the file, from 1.
@@ -33,6 +34,7 @@ pub table Problem   | message: LogLine {
   bad_node          | "expected house, or publisher and its number"
   extra_words       | "it has too many words"
   no_such_change    | "the file has no such change for that subscriber"
+  cancel_too_early  | "the file makes that change only after this cancel"
   no_such_publisher | "that publisher's number is above --publishers"
 }
 
@@ -48,24 +50,45 @@ pub fn parse(text: Str, publishers: Int) -> Script {
     lines.push(line)
   }
 
-  check_decisions(lines)
+  check_change_numbers(lines)
   Script { lines }
 }
 
 // A decision may come before its change, so this needs the whole file.
-fn check_decisions(lines: [Line]) {
+fn check_change_numbers(lines: [Line]) {
   var made = Map<Subscriber, Int>()
   for line in lines {
     if line.action is :change(subscriber, _) { made.increment(subscriber) }
   }
 
+  early = early_cancels(lines)
   for line in lines {
-    :decision(subscriber, change_number, _) = line.action else continue
+    :decision(subscriber, change_number, _) | :cancel(subscriber, change_number) =
+      line.action else continue
     if change_number > (made.get(subscriber) else 0) {
       fail BadLine { number: line.number, problem: :no_such_change }
     }
+
+    if early.has(line.number) {
+      fail BadLine { number: line.number, problem: :cancel_too_early }
+    }
   }
 }
+
+// The lines of the cancels that are taken before their change has been made.
+fn early_cancels(lines: [Line]) -> Set<Int> {
+  var early = Set<Int>(), made = Map<Subscriber, Int>()
+  if not has_cancel(lines) { return early }
+  for line in lines.sorted_by(line => (line.at, line.number)) {
+    if line.action is :change(subscriber, _) { made.increment(subscriber) }
+    :cancel(subscriber, change_number) = line.action else continue
+    if change_number > (made.get(subscriber) else 0) { early.add(line.number) }
+  }
+
+  early
+}
+
+fn has_cancel(lines: [Line]) -> Bool { lines.any(line => line.action is :cancel(_, _)) }
 
 // The latest time of a line, or of an outage's end.
 pub fn Script.end(self) -> Duration { @lines.map(line => line.end()).max() else 0s }
@@ -83,7 +106,7 @@ fn parse_line(number: Int, content: Str, publishers: Int) -> Line {
   action = match who {
     "clerk" => parse_decision(edit words)
     "down" => Action.outage(parse_node(edit words, publishers), parse_period(words.next()))
-    else => Action.change(parse_subscriber(who), parse_change(edit words))
+    else => parse_call(parse_subscriber(who), edit words)
   }
 
   if not words.rest.is_empty() { fail Problem.extra_words }
@@ -113,9 +136,23 @@ fn parse_positive(word: Str) -> Int? {
   if number >= 1 { number } else { none }
 }
 
+fn parse_change_number(word: Str) -> Int {
+  digits = word.strip_prefix("#") else fail Problem.bad_number
+  parse_positive(digits) else fail Problem.bad_number
+}
+
+fn parse_call(subscriber: Subscriber, edit words: Words) -> Action {
+  verb = words.next()
+  if verb == "cancel" {
+    return :cancel(subscriber, parse_change_number(words.next()))
+  }
+
+  :change(subscriber, parse_change(verb, edit words))
+}
+
 // A blank address is for the house to reject.
-fn parse_change(edit words: Words) -> Change {
-  match words.next() {
+fn parse_change(verb: Str, edit words: Words) -> Change {
+  match verb {
     "start" => :start(words.take_rest())
     "suspend" => :suspend
     "move" => :move(words.take_rest())
@@ -125,11 +162,10 @@ fn parse_change(edit words: Words) -> Change {
 
 fn parse_decision(edit words: Words) -> Action {
   subscriber = parse_subscriber(words.next())
-  word = words.next()
-  digits = word.strip_prefix("#") else fail Problem.bad_number
-  change_number = parse_positive(digits) else fail Problem.bad_number
+  change_number = parse_change_number(words.next())
   match words.next() {
-    "correct" => :decision(subscriber, change_number, :correct(parse_change(edit words)))
+    "correct" =>
+      :decision(subscriber, change_number, :correct(parse_change(words.next(), edit words)))
     "withdraw" => :decision(subscriber, change_number, :withdraw)
     else => fail Problem.bad_decision
   }

@@ -28,6 +28,11 @@ test "a malformed line is named, with its problem" {
     ("5s 1 Suspend", Problem.bad_change),
     ("5s 1 started", Problem.bad_change),
     ("5s 1 suspend until May", Problem.extra_words),
+    ("5s 1 cancel", Problem.bad_number),
+    ("5s 1 cancel 1", Problem.bad_number),
+    ("5s 1 cancel #0", Problem.bad_number),
+    ("5s 1 cancel #1 now", Problem.extra_words),
+    ("5s clerk 1 #1 correct cancel #1", Problem.bad_change),
     ("5s clerk #1 withdraw", Problem.bad_subscriber),
     ("5s clerk 1 1 withdraw", Problem.bad_number),
     ("5s clerk 1 #0 withdraw", Problem.bad_number),
@@ -65,6 +70,26 @@ test "a decision names one of its subscriber's changes, wherever that is in the 
   }
 }
 
+test "a cancel names a change that's made before it, by time and then by line" {
+  cancel = Action.cancel(Subscriber(4), 2)
+  expect action_of("9s\t4  cancel\t#2 \n8s 4 suspend\n0s 4 suspend") == cancel
+  expect parse("9s 4 suspend\n9s 4 suspend\n9s 4 cancel #2", 3).lines[2].action == cancel
+
+  (rest, problem) = each(
+    ("9s 4 suspend", Problem.cancel_too_early),
+    ("10s 4 suspend\n0s 5 suspend", Problem.cancel_too_early),
+    ("10s 4 suspend\n0s clerk 4 #3 withdraw\n0s 4 cancel #2", Problem.cancel_too_early),
+    ("0s 5 suspend", Problem.no_such_change),
+    ("0s 4 cancel #1", Problem.no_such_change),
+  )
+  _ = parse("0s 4 suspend\n9s 4 cancel #2\n{rest}", 3) catch BadLine(bad) {
+    expect bad == BadLine { number: 2, problem }
+    return
+  }
+
+  panic("the cancel was accepted")
+}
+
 test "an outage names a node and a length" {
   expect action_of("9m down house 1d") == :outage(:house, 24h)
   expect action_of("0s\tdown  publisher 3\t0s ") == :outage(:publisher(3), 0s)
@@ -75,4 +100,5 @@ test "by default, the faults last until 2 minutes after the script's end" {
   expect parse("1h 1 suspend\n5s 2 suspend", 3).default_duration() == 62m
   expect parse("1m down house 2h\n1h 1 suspend", 3).default_duration() == 123m
   expect parse("1h clerk 1 #1 withdraw\n0s 1 suspend", 3).default_duration() == 62m
+  expect parse("1h 1 cancel #1\n0s 1 suspend", 3).default_duration() == 62m
 }

@@ -4,7 +4,7 @@ part progress
 
 import random { Rng }
 import ./agenda { Agenda }
-import ./backlog { Backlog, Instruction }
+import ./backlog { Backlog, Cancel, Instruction, Unused }
 import ./disks { Disks, spares_all, spares_others }
 import ./events { CrashPoint, Event, Message, Node }
 import ./house { Account }
@@ -42,6 +42,7 @@ type Happening =
   // Its time has come. A Line in place would make a drawn run's agenda larger.
   | line(Frozen<Line>)
   | call(Subscriber)
+  | cancel_call(Subscriber)
   | clerk_visit(Subscriber)
   | timer(Timer, crashes_so_far: Int)
   | arrival(Message)
@@ -63,8 +64,8 @@ type Simulator {
   events: List<Event> = [],                        // Those that haven't been reported yet.
 }
 
-// What's left when a run is over. A script's decisions that weren't used are given by their lines.
-pub data Ending { disks: Disks, unused_decisions: Map<Subscriber, List<Int>> }
+// What's left when a run is over.
+pub data Ending { disks: Disks, unused: Map<Subscriber, List<Unused>> }
 
 // Runs until nothing is left to happen, and reports each event with its time. It may use no
 // port, so a real clock or outside randomness in a run wouldn't compile.
@@ -82,7 +83,7 @@ pub fn run<E>(
     simulator.events.clear()
   }
 
-  Ending { unused_decisions: simulator.backlog.decision_lines(), disks: take simulator.disks }
+  Ending { unused: simulator.backlog.unused(), disks: take simulator.disks }
 }
 
 fn Simulator.plan(edit self, script: Script? = none) {
@@ -119,6 +120,9 @@ fn Simulator.handle(edit self, take happening: Happening) {
     :line(Line { action: :change(subscriber, _) | :decision(subscriber, _, _), .. }) => {
       spares_others(old @disks, @disks, subscriber)
     }
+    :line(Line { action: :cancel(subscriber, _), .. }) | :cancel_call(subscriber) => {
+      spares_others(old @disks, @disks, subscriber)
+    }
     :call(subscriber) | :clerk_visit(subscriber) => spares_others(old @disks, @disks, subscriber)
     :timer(timer, _) => spares_others(old @disks, @disks, timer.subscriber)
     :arrival(message) => spares_others(old @disks, @disks, message.subscriber())
@@ -131,7 +135,8 @@ fn Simulator.handle(edit self, take happening: Happening) {
     :line(Line { action: :change(subscriber, _), .. }) | :call(subscriber) => {
       takes_call(old self, self, subscriber)
     }
-    :line(Line { action: :decision(_, _, _) | :outage(_, _), .. }) => true
+    :line(Line { action: :decision(_, _, _) | :cancel(_, _) | :outage(_, _), .. }) => true
+    :cancel_call(_) => true
     :clerk_visit(subscriber) => releases_hold(old self, self, subscriber)
     :timer(timer, crashes_so_far) => resends(old self, self, timer, crashes_so_far)
     :arrival(:request(request)) => answers_request(old self, self, request)
@@ -142,6 +147,7 @@ fn Simulator.handle(edit self, take happening: Happening) {
   match happening {
     :line(line) => @take_line(line)
     :call(subscriber) => @take_call(subscriber)
+    :cancel_call(subscriber) => @take_cancel(subscriber)
     :clerk_visit(subscriber) => @visit(subscriber)
     :timer(timer, crashes_so_far) => @fire(timer, crashes_so_far)
     :arrival(message) => @deliver(message)
@@ -157,8 +163,13 @@ fn Simulator.take_line(edit self, line: Line) {
       @take_call(subscriber)
     }
     :decision(subscriber, number, resolution) => {
-      @backlog.add_decision(subscriber, number, Instruction { line: line.number, resolution })
+      decision = Instruction { at: line.at, line: line.number, resolution }
+      @backlog.add_decision(subscriber, number, decision)
       if not @scenario.no_clerk { @visit(subscriber) }
+    }
+    :cancel(subscriber, number) => {
+      @backlog.add_cancel(subscriber, Cancel { at: line.at, line: line.number, number })
+      @take_cancel(subscriber)
     }
     :outage(node, length) => @begin_outage(node, length)
   }
@@ -187,6 +198,7 @@ fn Simulator.make_scripted_change(edit self, subscriber: Subscriber) {
   change = @backlog.next_change(subscriber) else panic("each change that's due has one call")
   if @run_publisher(subscriber, publisher.on_change(subscriber, @outbox(subscriber), change)) {
     @backlog.remove_change(subscriber)
+    @call_to_cancel(subscriber)
   } else {
     @wait_for_restart(subscriber, :call(subscriber))
   }
@@ -211,6 +223,36 @@ fn Simulator.make_drawn_change(edit self, subscriber: Subscriber) {
   }
 }
 
+// A subscriber calls about their oldest cancel that's due. If it has to wait for a hold, or for its
+// change to be made, that save will have them call again.
+fn Simulator.take_cancel(edit self, subscriber: Subscriber) {
+  claim spares_others(old @disks, @disks, subscriber)
+
+  cancel = @cancel_in_turn(subscriber) else return
+  if cancel.number > @outbox(subscriber).made { return }
+  effects = publisher.on_cancel(@outbox(subscriber), cancel.number)
+  is_used = not effects.is_empty()
+  if is_used and not @run_publisher(subscriber, effects) {
+    @wait_for_restart(subscriber, :cancel_call(subscriber))
+    return
+  }
+
+  @backlog.remove_cancel(subscriber, is_used)
+  @call_to_cancel(subscriber)
+  if not @scenario.no_clerk { @agenda.add(0s, :clerk_visit(subscriber)) }
+}
+
+// The cancel that has to be dealt with before a clerk may touch the subscriber's held change.
+fn Simulator.cancel_in_turn(self, subscriber: Subscriber) -> Cancel? {
+  outbox = @outbox(subscriber)
+  if outbox.hold is none { return none }
+  @backlog.cancel_in_turn(subscriber, outbox.queue[0].number)
+}
+
+fn Simulator.call_to_cancel(edit self, subscriber: Subscriber) {
+  if @backlog.next_cancel(subscriber) is not none { @agenda.add(0s, :cancel_call(subscriber)) }
+}
+
 // A clerk comes to the publisher to look at a held change.
 fn Simulator.visit(edit self, subscriber: Subscriber) {
   claim releases_hold(old self, self, subscriber)
@@ -228,7 +270,9 @@ fn Simulator.visit(edit self, subscriber: Subscriber) {
 }
 
 // If no decision about the held change is due, the line that gives one will bring the clerk back.
+// So will an earlier cancel, once it has been dealt with.
 fn Simulator.use_scripted_decision(edit self, subscriber: Subscriber, held_number: Int) {
+  if @cancel_in_turn(subscriber) is not none { return }
   decision = @backlog.next_decision(subscriber, held_number) else return
   if @resolve(subscriber, decision.resolution) {
     @backlog.remove_decision(subscriber, held_number)
@@ -310,6 +354,7 @@ fn Simulator.save_outbox(edit self, subscriber: Subscriber, update: Update) {
     @disks.save_outbox(@scenario.publisher_of(subscriber), subscriber, update)
   }
 
+  if update is :hold(_) and @is_scripted { @call_to_cancel(subscriber) }
   if update is :hold(_) and not @scenario.no_clerk {
     if @is_scripted {
       @agenda.add(0s, :clerk_visit(subscriber))
