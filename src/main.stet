@@ -19,7 +19,7 @@ data Options {
   runs: Positive = 1,  // how many runs to make, with one seed after another
   trace: Bool,         // print every event
   follow: Positive?,   // print the events that concern this one subscriber
-  script: cli.File?,   // take the changes, the clerk's decisions and outages from this file
+  script: cli.File?,   // take the changes, cancels, decisions and outages from this file
   records: Bool,       // print where each subscriber ends up, in place of the report
   scenario: Scenario,
 }
@@ -60,7 +60,7 @@ fn simulate_and_report(options: Options, script: Script?) -> Bool {
   Console.print(
     if seed == options.seed { "seed        {seed}" } else { "seeds       {options.seed} to {seed}" }
   )
-  for line in tally.lines() { Console.print(line) }
+  for line in tally.lines(shows_cancelled: script?.has_cancel() else false) { Console.print(line) }
   Console.print("")
   if outcome is :broken(Violation { rule, subscriber, detail }) {
     Console.print("BROKEN  {rule.statement}")

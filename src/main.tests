@@ -519,6 +519,45 @@ test "a cancel that's malformed, or comes before its change, is refused" with sc
   })
 }
 
+test "the report counts a cancelled change, though the subscriber had to call again"
+    with scenarios {
+  day = """
+    0s 1 start 1 Oak St
+    1m 1 start 2 Oak St
+    2m 1 suspend
+    3m 1 move 3 Oak St
+    50m down publisher 1 20m
+    1h 1 cancel #3
+    3h clerk 1 #2 withdraw
+
+    """
+  report = """
+    seed        1
+    changes     4 made, 2 applied, 1 withdrawn, 1 cancelled, 0 waiting
+    rejections  1 in all, 0 corrected, 1 withdrawn
+    flow        0 applied while another subscriber was held
+    messages    6 sent, 0 lost, 0 repeated, 0 delayed, 0 found their node down
+    crashes     1 at publishers, 0 at the house (0 between saving and replying)
+
+
+    """
+  with_tool(() => {
+    expect run_script(day, "--loss 0 --repeats 0 --delays 0 --crashes 0")
+      == CommandResult { stdout: report + every_rule_held }
+    expect run_script(day, "--runs 50 {rough}").stdout.lines()[1]
+      == "changes     200 made, 100 applied, 50 withdrawn, 50 cancelled, 0 waiting"
+  })
+}
+
+test "the report has that count just if the script has a cancel, even an unused one"
+    with scenarios {
+  (rest, count) = each(("1h 1 cancel #1", "0 cancelled, "), ("# 1h 1 cancel #1", ""))
+  with_tool(() => {
+    expect run_script("0s 1 suspend\n{rest}").stdout.lines()[1]
+      == "changes     1 made, 0 applied, 0 withdrawn, {count}1 waiting"
+  })
+}
+
 // If a change to the simulator alters these runs, update README.md too.
 test "README.md's examples" with scenarios {
   report = """

@@ -50,19 +50,20 @@ pub fn parse(text: Str, publishers: Int) -> Script {
     lines.push(line)
   }
 
-  check_change_numbers(lines)
-  Script { lines }
+  script = Script { lines }
+  script.check_change_numbers()
+  script
 }
 
 // A decision may come before its change, so this needs the whole file.
-fn check_change_numbers(lines: [Line]) {
+fn Script.check_change_numbers(self) {
   var made = Map<Subscriber, Int>()
-  for line in lines {
+  for line in @lines {
     if line.action is :change(subscriber, _) { made.increment(subscriber) }
   }
 
-  early = early_cancels(lines)
-  for line in lines {
+  early = @early_cancels()
+  for line in @lines {
     :decision(subscriber, change_number, _) | :cancel(subscriber, change_number) =
       line.action else continue
     if change_number > (made.get(subscriber) else 0) {
@@ -76,10 +77,10 @@ fn check_change_numbers(lines: [Line]) {
 }
 
 // The lines of the cancels that are taken before their change has been made.
-fn early_cancels(lines: [Line]) -> Set<Int> {
+fn Script.early_cancels(self) -> Set<Int> {
   var early = Set<Int>(), made = Map<Subscriber, Int>()
-  if not has_cancel(lines) { return early }
-  for line in lines.sorted_by(line => (line.at, line.number)) {
+  if not @has_cancel() { return early }
+  for line in @lines.sorted_by(line => (line.at, line.number)) {
     if line.action is :change(subscriber, _) { made.increment(subscriber) }
     :cancel(subscriber, change_number) = line.action else continue
     if change_number > (made.get(subscriber) else 0) { early.add(line.number) }
@@ -88,7 +89,7 @@ fn early_cancels(lines: [Line]) -> Set<Int> {
   early
 }
 
-fn has_cancel(lines: [Line]) -> Bool { lines.any(line => line.action is :cancel(_, _)) }
+pub fn Script.has_cancel(self) -> Bool { @lines.any(line => line.action is :cancel(_, _)) }
 
 // The latest time of a line, or of an outage's end.
 pub fn Script.end(self) -> Duration { @lines.map(line => line.end()).max() else 0s }

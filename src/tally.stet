@@ -8,6 +8,7 @@ pub type Tally {
   rejected: Int = 0,
   corrected: Int = 0,
   withdrawn: Int = 0,
+  cancelled: Int = 0,
   held: Set<Subscriber> = Set(),  // Those who are waiting for a clerk in the current run.
   last_rejected: Map<Subscriber, Serial> = Map(),  // Also in the current run.
   applied_during_holds: Int = 0,
@@ -35,7 +36,8 @@ pub fn Tally.count(edit self, event: Event) {
       if resolution is :withdraw { @withdrawn += 1 } else { @corrected += 1 }
       @held.swap_remove(subscriber)
     }
-    :publisher_saved(_, :acknowledge | :hold(_) | :cancel(_)) => {}
+    :publisher_saved(_, :cancel(_)) => @cancelled += 1
+    :publisher_saved(_, :acknowledge | :hold(_)) => {}
     :house_saved(request, account) => if account.verdict is :applied {
       @applied += 1
       if not @held.is_empty() { @applied_during_holds += 1 }
@@ -58,10 +60,11 @@ pub fn Tally.count(edit self, event: Event) {
   }
 }
 
-pub fn Tally.lines(self) -> List<Text> {
-  waiting = @made - @applied - @withdrawn
+pub fn Tally.lines(self, shows_cancelled: Bool) -> List<Text> {
+  waiting = @made - @applied - @withdrawn - @cancelled
+  cancelled = if shows_cancelled { "{@cancelled} cancelled, " } else { "" }
   [
-    "changes     {@made} made, {@applied} applied, {@withdrawn} withdrawn, {waiting} waiting",
+    "changes     {@made} made, {@applied} applied, {@withdrawn} withdrawn, {cancelled}{waiting} waiting",
     "rejections  {@rejected} in all, {@corrected} corrected, {@withdrawn} withdrawn",
     "flow        {@applied_during_holds} applied while another subscriber was held",
     "messages    {@sent} sent, {@lost} lost, {@repeated} repeated, {@delayed} delayed, "
