@@ -586,3 +586,44 @@ test "a script's change may end up held only if it has no decision left, or ther
     expect audit.finish(disks) fails Violation { rule: :none_lost, .. }
   }
 }
+
+// The lines that lead to `stuck`.
+const stuck_lines = "0s 1 move 2 Oak St\n0s 1 start 1 Elm St\n0s 1 start 1 Elm St"
+
+test "it catches a cancel that comes early, or is for another change or subscriber" {
+  events = stuck + [cancelled(2)]
+  _ = audited_against("{stuck_lines}\n60s 1 cancel #2", events)
+
+  rest = each(
+    "",
+    "60001ms 1 cancel #2",
+    "60s 1 cancel #3",
+    "0s 2 suspend\n0s 2 suspend\n60s 2 cancel #2",
+  )
+  expect audited_against("{stuck_lines}\n{rest}", events) fails Violation { rule: :none_lost, .. }
+}
+
+test "it catches a cancel and a decision that aren't taken in the script's order" {
+  cancel_first =
+    each("9s clerk 1 #1 withdraw\n5s 1 cancel #2", "5s 1 cancel #2\n5s clerk 1 #1 withdraw")
+  _ = audited_against("{stuck_lines}\n{cancel_first}", stuck + [cancelled(2), withdrawn])
+  expect audited_against("{stuck_lines}\n{cancel_first}", stuck + [withdrawn]) fails Violation {
+    rule: :right_record,
+    ..,
+  }
+
+  text = "{stuck_lines}\n5s clerk 1 #1 withdraw\n{each("5s", "9s")} 1 cancel #2"
+  _ = audited_against(text, stuck + [withdrawn])
+  _ = audited_against(text, stuck + [cancelled(2)], Scenario { no_clerk: true })
+  expect audited_against(text, stuck + [cancelled(2)]) fails Violation { rule: :held_up, .. }
+}
+
+test "a script's change may not end up behind a hold if it has a cancel" {
+  text = "{stuck_lines}\n1s 1 cancel #1\n2s 1 cancel #3\n3s 1 cancel #3"
+  scenario = Scenario { no_clerk: each(false, true) }
+  audited_against(text, stuck + [cancelled(3)], scenario).finish(stuck_disks([3]))
+  expect audited_against(text, stuck, scenario).finish(stuck_disks([])) fails Violation {
+    rule: :right_record,
+    ..,
+  }
+}

@@ -558,6 +558,14 @@ test "the report has that count just if the script has a cancel, even an unused 
   })
 }
 
+test "a cancel that the disk drops is reported when its change comes back" with scenarios {
+  day = "0s 1 suspend\n1s 1 start 1 Oak St\n1m 1 cancel #2\n2m clerk 1 #1 withdraw"
+  with_tool(() => {
+    reports = List.filled_by(30, seed => run_script(day, "--seed {seed} --dropped-saves 20").stdout)
+    expect reports.any(report => report.ends_with(": change #2 came back after cancellation\n"))
+  })
+}
+
 // If a change to the simulator alters these runs, update README.md too.
 test "README.md's examples" with scenarios {
   report = """
