@@ -502,6 +502,19 @@ test "--no-clerk doesn't stop cancels" with scenarios {
   })
 }
 
+test "with --no-clerk, a cancel doesn't wait for an earlier decision" with scenarios {
+  day = "0s clerk 1 #1 withdraw\n0s 1 suspend\n0s 1 suspend\n0s 1 cancel #2"
+  stdout = """
+    subscriber 1: not started
+      held #1 (suspend): the subscription never started
+      unused decision on line 1
+
+    """
+  with_tool(() => {
+    expect run_script(day, "--records --no-clerk") == CommandResult { stdout }
+  })
+}
+
 test "a cancel that's malformed, or comes before its change, is refused" with scenarios {
   (day, problem) = each(
     (

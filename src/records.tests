@@ -45,6 +45,7 @@ type Wish = start(Address) | suspend | move(Address)
 type Deed =
   | change(who: Few, Wish)
   | decision(who: Few, number: Few, correction: Wish?)
+  | cancel(who: Few, number: Few)
   | house_down(Tick)
   | publisher_down(is_first: Bool, Tick)
 
@@ -68,9 +69,20 @@ fn Wish.written(self) -> Text {
   }
 }
 
-// Gives each decision its change, so that the file isn't refused.
+// Gives each decision its change, and each cancel an earlier one, so that the file isn't refused.
 fn completed(drafted: [(Tick, Deed)]) -> List<(Tick, Deed)> {
-  var day = copy drafted
+  var day = List<(Tick, Deed)>()
+  for (at, deed) in drafted {
+    while deed is :cancel(who, number)
+        and day.count(
+          ((made_at, other)) => made_at <= at and other is :change(them, _) and them == who
+        ) < number {
+      day.push((at / 2, :change(who, :suspend)))
+    }
+
+    day.push((at, deed))
+  }
+
   for (_, deed) in drafted {
     :decision(who, number, _) = deed else continue
     while day.count(((_, other)) => other is :change(them, _) and them == who) < number {
@@ -88,6 +100,7 @@ fn file_of(day: [(Tick, Deed)]) -> Text {
         :change(who, wish) => "{who} {wish.written()}"
         :decision(who, number, some(wish)) => "clerk {who} #{number} correct {wish.written()}"
         :decision(who, number, none) => "clerk {who} #{number} withdraw"
+        :cancel(who, number) => "{who} cancel #{number}"
         :house_down(length) => "down house {ticks[length]}"
         :publisher_down(is_first, length) =>
           "down publisher {if is_first { 1 } else { 2 }} {ticks[length]}"
@@ -96,60 +109,86 @@ fn file_of(day: [(Tick, Deed)]) -> Text {
     .join("\n")
 }
 
-// What the ticket says --records prints. It has no nodes, no network, no clock and no outages.
+// A subscriber of the plain model, whose changes reach the house in no time.
+type Plain {
+  record: Subscription = :not_started,
+  made: Int = 0,
+  outbox: List<Entry> = [],                 // Between lines, the first of these is held.
+  decisions: List<(Int, Int, Wish?)> = [],  // The unused ones: line, change and correction.
+  unused_cancels: List<Int> = [],
+}
+
+// Goes as far as it can without another line of the script.
+fn Plain.settle(edit self, no_clerk: Bool) {
+  while not @outbox.is_empty() {
+    if judge(@record, @outbox[0].change) is :valid(next) {
+      @record = next
+      _ = @outbox.remove(0)
+      continue
+    }
+
+    if no_clerk { return }
+    at = @decisions.find_where(decision => decision.1 == @outbox[0].number) else return
+    if @decisions.remove(at).2 is some(wish) {
+      @outbox[0].change = wish.change()
+    } else {
+      _ = @outbox.remove(0)
+    }
+  }
+}
+
+fn Plain.notes(self) -> List<Text> {
+  var notes = List<Text>()
+  for at, entry in @outbox {
+    name = "#{entry.number} ({change_text(entry.change)})"
+    if at == 0 and judge(@record, entry.change) is :invalid(reason) {
+      notes.push("  held {name}: {reason.description}")
+    } else {
+      notes.push("  waiting {name}")
+    }
+  }
+
+  for line in (@decisions.map(decision => decision.0) + @unused_cancels).sorted() {
+    kind = if @unused_cancels.has(line) { "cancel" } else { "decision" }
+    notes.push("  unused {kind} on line {line}")
+  }
+
+  notes
+}
+
+// What the tickets say --records prints. It has no nodes, no network, no clock and no outages.
 fn plain_records(day: [(Tick, Deed)], no_clerk: Bool) -> List<Text> {
   in_turn = List
     .filled_by(day.size, index => (index + 1, day[index].1))
     .sorted_by(((line, _)) => (day[line - 1].0, line))
   var listing = List<Text>()
   for subscriber in 1..=3 {
-    var changes = List<Change>(), decisions = List<(Int, Int, Wish?)>()
+    var plain = Plain {}
     for (line, deed) in in_turn {
-      if deed is :change(who, wish) and who == subscriber { changes.push(wish.change()) }
-      if deed is :decision(who, number, correction) and who == subscriber {
-        decisions.push((line, number, correction))
-      }
-    }
-
-    if changes.is_empty() { continue }
-    var record = Subscription.not_started, done = 0, notes = List<Text>()
-    while done < changes.size {
-      match judge(record, changes[done]) {
-        :valid(next) => {
-          record = next
-          done += 1
+      match deed {
+        :change(who, wish) if who == subscriber => {
+          plain.made += 1
+          plain.outbox.push(Entry { number: plain.made, change: wish.change() })
         }
-        :invalid(reason) => {
-          next = if no_clerk {
-            none
+        :decision(who, number, correction) if who == subscriber => {
+          plain.decisions.push((line, number, correction))
+        }
+        :cancel(who, number) if who == subscriber => {
+          if plain.outbox.find_where(entry => entry.number == number) is some(at) and at > 0 {
+            _ = plain.outbox.remove(at)
           } else {
-            decisions.find_where(decision => decision.1 == done + 1)
-          }
-
-          at = next else {
-            notes.push("  held #{done + 1} ({change_text(changes[done])}): {reason.description}")
-            break
-          }
-
-          if decisions.remove(at).2 is some(wish) {
-            changes[done] = wish.change()
-          } else {
-            done += 1
+            plain.unused_cancels.push(line)
           }
         }
+        else => {}
       }
+
+      plain.settle(no_clerk)
     }
 
-    for at in done + 1..changes.size {
-      notes.push("  waiting #{at + 1} ({change_text(changes[at])})")
-    }
-
-    for (line, _, _) in decisions.sorted_by(decision => decision.0) {
-      notes.push("  unused decision on line {line}")
-    }
-
-    listing.push("subscriber {subscriber}: {record_text(record)}")
-    listing.append(notes)
+    if plain.made == 0 { continue }
+    listing.push("subscriber {subscriber}: {record_text(plain.record)}")
+    listing.append(plain.notes())
   }
 
   listing
@@ -163,7 +202,7 @@ fn audited_records(day: [(Tick, Deed)], scenario: Scenario, seed: Int) -> List<T
   lines(scenario, ending)
 }
 
-test "with honest disks, a script's changes and decisions alone decide the records" (
+test "with honest disks, a script's changes, decisions and cancels alone decide the records" (
   drafted: List<(Tick, Deed)>,
   seed: Int,
   rates: (Percent, Percent, Percent),
@@ -184,6 +223,32 @@ test "with honest disks, a script's changes and decisions alone decide the recor
   }
 
   expect audited_records(day, scenario, seed) == plain_records(day, no_clerk)
+}
+
+// Lines that are drawn freely seldom give one subscriber a hold, a decision and a cancel together.
+test "a cancel's race with a rejection, a clerk and a crash never shows in the records" (
+  changes: [(Tick, Wish); 3],
+  decisions: [(Tick, Wish?); 3],
+  cancels: [(Tick, Few); 2],
+  outages: [(Tick, Tick); 2],
+  first_seed: u32,
+  duration: Tick,
+) {
+  var drafted = List<(Tick, Deed)>()
+  for (at, wish) in changes { drafted.push((at / 2, :change(1, wish))) }
+  for index, (at, correction) in decisions {
+    drafted.push((at, :decision(1, max(index, 1), correction)))
+  }
+
+  for (at, number) in cancels { drafted.push((at, :cancel(1, number))) }
+  drafted.push((outages[0].0, :house_down(outages[0].1)))
+  drafted.push((outages[1].0, :publisher_down(true, outages[1].1)))
+
+  day = completed(drafted)
+  scenario = Scenario { publishers: 1, crashes: 100, repeats: 30, duration: ticks[duration] }
+  for seed in Int(first_seed)..Int(first_seed) + 5 {
+    expect audited_records(day, scenario, seed) == plain_records(day, false)
+  }
 }
 
 test "with lying disks, a script's run ends, and either has those records or fails the audit" (

@@ -246,6 +246,7 @@ fn Simulator.take_cancel(edit self, subscriber: Subscriber) {
 fn Simulator.cancel_in_turn(self, subscriber: Subscriber) -> Cancel? {
   outbox = @outbox(subscriber)
   if outbox.hold is none { return none }
+  if @scenario.no_clerk { return @backlog.next_cancel(subscriber) }
   @backlog.cancel_in_turn(subscriber, outbox.queue[0].number)
 }
 

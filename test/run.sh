@@ -61,6 +61,25 @@ awk 'BEGIN {
 }' > day.txt
 passes '100000 withdrawn, 0 waiting' --script day.txt --duration 10s
 
+# Each of 100,000 subscribers cancels while the house is down, and so before the rejection.
+awk 'BEGIN {
+  print "0s down house 5s"
+  for (n = 1; n <= 100000; n++) {
+    print "0s", n, "move\n1s", n, "suspend\n2s", n, "cancel #2"
+    print "3s clerk", n, "#1 correct start", n, "Oak St"
+  }
+}' > day.txt
+passes '100000 applied, 0 withdrawn, 100000 cancelled, 0 waiting' --script day.txt --duration 10s
+
+# One subscriber's many cancels wait for a publisher. The newer half come before the clerk's
+# decisions, and the older half too late.
+awk 'BEGIN {
+  print "0s down publisher 1 7d"
+  for (n = 1; n <= 200000; n++) print "1s 1 suspend\n3s clerk 1 #" n " withdraw"
+  for (n = 200000; n >= 1; n--) print (n > 100000 ? "2s" : "4s"), "1 cancel #" n
+}' > day.txt
+passes '100000 withdrawn, 100000 cancelled, 0 waiting' --script day.txt --duration 10s
+
 code=0
 "$PROGRAM" --script . > out 2> err || code=$?
 test "$code" = 2
