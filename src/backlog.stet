@@ -77,10 +77,14 @@ pub fn Backlog.remove_decision(edit self, subscriber: Subscriber, number: Int) {
 }
 
 pub fn Backlog.add_cancel(edit self, subscriber: Subscriber, cancel: Cancel) {
+  claim @cancels_of(subscriber) == (old self).cancels_of(subscriber) + [cancel]
+
   @cancels.get_or_insert(subscriber, Deque()).push_back(cancel)
 }
 
 pub fn Backlog.next_cancel(self, subscriber: Subscriber) -> Cancel? {
+  claim result == @cancels_of(subscriber).first()
+
   @cancels.get(subscriber)?.first()
 }
 
@@ -94,6 +98,10 @@ pub fn Backlog.cancel_in_turn(self, subscriber: Subscriber, held_number: Int) ->
 
 // The publisher has saved the subscriber's next cancel, or else has found that it's of no use.
 pub fn Backlog.remove_cancel(edit self, subscriber: Subscriber, is_used: Bool) {
+  proved require @cancels_of(subscriber).size > 0
+
+  claim @cancels_of(subscriber) == (old self).cancels_of(subscriber)[1..]
+
   cancel = @cancels[subscriber].pop_front() else panic("a cancel is due")
   if not is_used { @missed_cancels.push((subscriber, cancel)) }
 }
@@ -126,6 +134,10 @@ pub spec fn Backlog.changes_of(self, subscriber: Subscriber) -> [Change] {
 
 pub spec fn Backlog.decisions_on(self, subscriber: Subscriber, number: Int) -> [Instruction] {
   if @decisions.get((subscriber, number)) is some(decisions) { decisions.items() } else { [] }
+}
+
+pub spec fn Backlog.cancels_of(self, subscriber: Subscriber) -> [Cancel] {
+  if @cancels.get(subscriber) is some(cancels) { cancels.items() } else { [] }
 }
 
 // The decisions about every other change, of this subscriber or any other, are as they were.

@@ -10,6 +10,7 @@ pub type Outbox {
   pub readonly hold: Reason? = none,           // Why the oldest change was rejected, if it was.
 }
   claim @hold is none or not @queue.is_empty()
+  claim numbers_rise(@queue.items(), @made)
 
 // What a clerk decides to do with a rejected change.
 pub type Resolution = correct(Change) | withdraw
@@ -32,11 +33,20 @@ pub fn Outbox.awaits(self, serial: Serial) -> Bool { serial == @serial and @is_s
 
 // Where the change with this number is in the queue, if it's waiting behind a held change.
 pub fn Outbox.place_behind_hold(self, number: Int) -> Int? {
-  if @hold is none { return none }
+  claim if result is some(at) {
+    @hold is not none and 0 < at < @queue.size and @queue[at].number == number
+  }
 
-  // The numbers rise, with gaps where changes were cancelled.
+  claim if result is none and @hold is not none {
+    every at in 1..@queue.size { @queue[at].number != number }
+  }
+
+  if @hold is none { return none }
   var low = 1, high = @queue.size
   while low < high {
+    invariant 1 <= low and high <= @queue.size
+    invariant every at in 1..@queue.size { @queue[at].number != number or low <= at < high }
+
     middle = low + (high - low) / 2
     if @queue[middle].number == number { return middle }
     if @queue[middle].number < number { low = middle + 1 } else { high = middle }
@@ -47,6 +57,7 @@ pub fn Outbox.place_behind_hold(self, number: Int) -> Int? {
 
 pub fn Outbox.apply(edit self, update: Update) {
   require update is :add(_) or not @queue.is_empty()
+  require if update is :add(entry) { entry.number > @made }
 
   claim is_updated(old self, update, self)
 
@@ -76,9 +87,16 @@ fn Outbox.next_request(edit self) {
   @hold = none
 }
 
+// There are gaps where changes were cancelled.
+spec fn numbers_rise(queue: [Entry], made: Int) -> Bool {
+  (every entry in queue { entry.number <= made })
+    and every later in 0..queue.size, at in 0..later { queue[at].number < queue[later].number }
+}
+
 pub spec fn is_updated(before: Outbox, update: Update, after: Outbox) -> Bool {
   (had, queue) = (before.queue.items(), after.queue.items())
-  match update {
+  made = if update is :add(entry) { entry.number } else { before.made }
+  after.made == made and match update {
     :add(entry) =>
       queue == had + [entry] and after.serial == before.serial and after.hold == before.hold
     :hold(reason) => queue == had and after.serial == before.serial and after.hold == reason
@@ -105,7 +123,7 @@ pub spec fn is_updated(before: Outbox, update: Update, after: Outbox) -> Bool {
 
 pub spec fn can_update(outbox: Outbox, update: Update) -> Bool {
   match update {
-    :add(_) => true
+    :add(entry) => entry.number > outbox.made
     :acknowledge | :hold(_) | :resolve(_) => not outbox.queue.is_empty()
     :cancel(number) => outbox.place_behind_hold(number) is not none
   }

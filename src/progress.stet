@@ -13,12 +13,53 @@ spec fn takes_call(before: Simulator, after: Simulator, subscriber: Subscriber) 
   after.outbox(subscriber).queue.size == before.outbox(subscriber).queue.size + 1
 }
 
+// A change is held, and a cancel is due that comes before any decision that's due for that change.
+spec fn Simulator.has_cancel_first(self, subscriber: Subscriber) -> Bool {
+  outbox = @outbox(subscriber)
+  cancels = @backlog.cancels_of(subscriber)
+  if outbox.hold is none or cancels.size == 0 { return false }
+  decisions = @backlog.decisions_on(subscriber, outbox.queue[0].number)
+  decisions.size == 0
+    or cancels[0].at < decisions[0].at
+    or (cancels[0].at == decisions[0].at and cancels[0].line < decisions[0].line)
+}
+
+// The oldest cancel that's due is carried out if its change is behind a hold, unless a clerk has an
+// earlier decision to carry out first.
+spec fn carries_out_cancel(before: Simulator, after: Simulator, subscriber: Subscriber) -> Bool {
+  had = before.outbox(subscriber)
+  due = before.backlog.cancels_of(subscriber)
+  if not before.is_working(before.node_of(subscriber)) or due.size == 0 { return true }
+  if not (before.scenario.no_clerk or before.has_cancel_first(subscriber)) { return true }
+  had.place_behind_hold(due[0].number) is none
+    or is_updated(had, :cancel(due[0].number), after.outbox(subscriber))
+}
+
+// With an honest disk, a cancel's call takes out just the change that the oldest due cancel names,
+// and uses up that cancel. Or it takes out nothing, and keeps a cancel whose change is behind a
+// hold.
+spec fn uses_one_cancel(before: Simulator, after: Simulator, subscriber: Subscriber) -> Bool {
+  if before.scenario.dropped_saves > 0 { return true }
+  (had, has) = (before.outbox(subscriber), after.outbox(subscriber))
+  (due, left) = (before.backlog.cancels_of(subscriber), after.backlog.cancels_of(subscriber))
+  if identical(has, had) and left == due { return true }
+  due.size > 0
+    and left == due[1..]
+    and (before.scenario.no_clerk or before.has_cancel_first(subscriber))
+    and if had.place_behind_hold(due[0].number) is none {
+      identical(has, had) and had.hold is not none and due[0].number <= had.made
+    } else {
+      is_updated(had, :cancel(due[0].number), has)
+    }
+}
+
 spec fn releases_hold(before: Simulator, after: Simulator, subscriber: Subscriber) -> Bool {
   if not before.is_working(before.node_of(subscriber)) { return true }
   had = before.outbox(subscriber)
   is_undecided = before.is_scripted
     and had.hold is not none
     and before.backlog.decisions_on(subscriber, had.queue[0].number).size == 0
+  if before.is_scripted and before.has_cancel_first(subscriber) { return true }
   is_undecided or after.outbox(subscriber).hold is none
 }
 
@@ -37,12 +78,13 @@ spec fn keeps_scripts_order(before: Simulator, after: Simulator, subscriber: Sub
 }
 
 // With an honest disk, a script's visit does nothing, or carries out the first decision that's due
-// for the held change and uses up just that one. A crash can't do one without the other.
+// for the held change and uses up just that one. A crash can't do one without the other, and an
+// earlier cancel is never overtaken.
 spec fn uses_one_decision(before: Simulator, after: Simulator, subscriber: Subscriber) -> Bool {
   if not before.is_scripted or before.scenario.dropped_saves > 0 { return true }
   (had, has) = (before.outbox(subscriber), after.outbox(subscriber))
   if identical(has, had) and identical(after.backlog, before.backlog) { return true }
-  if had.hold is none { return false }
+  if had.hold is none or before.has_cancel_first(subscriber) { return false }
   number = had.queue[0].number
   due = before.backlog.decisions_on(subscriber, number)
   due.size > 0

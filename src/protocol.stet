@@ -36,10 +36,12 @@ type State {
   timers: List<Timer> = [],
   requests: List<Request> = [],
   replies: List<Reply> = [],
-  // The nodes never see who's watched, or that subscriber's two histories.
+  // The nodes never see who's watched, or that subscriber's histories.
   watched: Subscriber,
   made: List<Change> = [],     // Their changes, in order, as the clerk and their cancels left them.
   applied: List<Change> = [],  // Their changes that took effect at the house, in order.
+  applied_numbers: Set<Int> = Set(),
+  cancelled_numbers: Set<Int> = Set(),
 }
 
 fn State.outbox_of(self, subscriber: Subscriber) -> read Outbox {
@@ -61,7 +63,11 @@ pub type Protocol { state: State }
   claim if @state.outbox().hold is not none { next_is_invalid(@state) }
   // Any other change at the front of the outbox is going to be sent again.
   claim will_resend(@state)
-  claim nodes_agree(@state), messages_agree(@state)
+  // No change is both cancelled and applied, in either order.
+  claim every number: Int {
+    not (@state.cancelled_numbers.has(number) and @state.applied_numbers.has(number))
+  }
+  claim nodes_agree(@state), messages_agree(@state), numbers_agree(@state)
 
 pub fn Protocol.new(scenario: Scenario, watched: Subscriber) -> Protocol {
   Protocol { state: State { scenario, watched } }
@@ -134,6 +140,9 @@ fn State.run_publisher(
   proved require effects is [] | [_] | [_, :send(_) | :set_timer(_)]
   proved require effects.size == 0 or is_possible(self, subscriber, effects[0])
 
+  claim if numbers_agree(old self) { numbers_agree(self) }
+  claim if effects is [:save(:cancel(_))] and nodes_agree(old self) { nodes_agree(self) }
+
   if effects.size > 0 and crash is not :before_effects { @publisher_does(subscriber, effects[0]) }
   if effects.size > 1 and crash is :no_crash | :after_effects {
     @publisher_does(subscriber, effects[1])
@@ -169,30 +178,38 @@ fn State.publisher_does(edit self, subscriber: Subscriber, effect: publisher.Eff
   match effect {
     :send(request) => @requests.push(request)
     :set_timer(timer) => @timers.push(timer)
-    :save(update) => {
-      if subscriber == @watched { @note_save(update) }
-      @disks.save_outbox(@scenario.publisher_of(subscriber), subscriber, update)
-    }
+    :save(update) => @save(subscriber, update)
   }
 }
 
-// Brings the watched subscriber's history up to date with a save that's about to be made.
-fn State.note_save(edit self, update: Update) {
-  proved require is_possible(self, @watched, :save(update))
+fn State.save(edit self, subscriber: Subscriber, update: Update) {
+  proved require is_possible(self, subscriber, :save(update))
 
-  match update {
-    :add(entry) => @made.push(entry.change)
-    :resolve(:correct(change)) => @made[@applied.size] = change
-    :resolve(:withdraw) => _ = @made.remove(@applied.size)
-    :cancel(number) => {
-      place = @outbox().place_behind_hold(number) else panic("the update is possible")
-      _ = @made.remove(@applied.size + place)
+  claim if numbers_agree(old self) { numbers_agree(self) }
+  claim if update is :cancel(_) and nodes_agree(old self) { nodes_agree(self) }
+
+  if subscriber == @watched {
+    match update {
+      :add(entry) => @made.push(entry.change)
+      :resolve(:correct(change)) => @made[@applied.size] = change
+      :resolve(:withdraw) => _ = @made.remove(@applied.size)
+      :cancel(number) => {
+        place = @outbox().place_behind_hold(number) else panic("the update is possible")
+        _ = @made.remove(@applied.size + place)
+        @cancelled_numbers.add(number)
+      }
+      :acknowledge | :hold(_) => {}
     }
-    :acknowledge | :hold(_) => {}
   }
+
+  @disks.save_outbox(@scenario.publisher_of(subscriber), subscriber, update)
 }
 
 fn State.run_house(edit self, request: Request, crash: Crash) {
+  proved require nodes_agree(self), messages_agree(self), @requests.has(request)
+
+  claim if numbers_agree(old self) { numbers_agree(self) }
+
   effects = house.receive(@disks.account(request.subscriber), request)
   prove effects.size <= 2  // So the next lines leave out no effect.
   if effects.size > 0 and crash is not :before_effects { @house_does(request, effects[0]) }
@@ -206,6 +223,7 @@ fn State.house_does(edit self, request: Request, effect: house.Effect) {
       @disks.save_account(request.subscriber, account)
       if request.subscriber == @watched and account.verdict is :applied {
         @applied.push(request.entry.change)
+        @applied_numbers.add(request.entry.number)
       }
     }
   }
@@ -277,6 +295,19 @@ spec fn nodes_agree(state: State) -> Bool {
     and settled >= 0
     and state.made.size == settled + queue.size
     and every at in 0..queue.size { queue[at].change == state.made[settled + at] }
+}
+
+// A cancelled change has left the outbox, and an applied one can only be at its front. Neither's
+// number is given out again.
+spec fn numbers_agree(state: State) -> Bool {
+  opaque
+  (made, queue) = (state.outbox().made, state.outbox().queue.items())
+  every number: Int {
+    (not state.cancelled_numbers.has(number)
+        or (number <= made and every at in 0..queue.size { queue[at].number != number }))
+      and (not state.applied_numbers.has(number)
+        or (number <= made and (queue.size == 0 or number <= queue[0].number)))
+  }
 }
 
 // Every message that names the watched subscriber is either out of date, or says just what its

@@ -70,6 +70,8 @@ test "a cancelled change never takes effect, though the publisher crashes, and t
   protocol.round_trip()
   protocol.round_trip()
   expect protocol.state.applied == [:start("1 Elm St"), :move("2 Oak St")]
+  expect protocol.state.applied_numbers.keys() == [1, 3]
+    and protocol.state.cancelled_numbers.keys() == [2]
   expect protocol.state.outbox().queue.is_empty()
 }
 

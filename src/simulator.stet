@@ -136,7 +136,7 @@ fn Simulator.handle(edit self, take happening: Happening) {
       takes_call(old self, self, subscriber)
     }
     :line(Line { action: :decision(_, _, _) | :cancel(_, _) | :outage(_, _), .. }) => true
-    :cancel_call(_) => true
+    :cancel_call(subscriber) => carries_out_cancel(old self, self, subscriber)
     :clerk_visit(subscriber) => releases_hold(old self, self, subscriber)
     :timer(timer, crashes_so_far) => resends(old self, self, timer, crashes_so_far)
     :arrival(:request(request)) => answers_request(old self, self, request)
@@ -226,6 +226,8 @@ fn Simulator.make_drawn_change(edit self, subscriber: Subscriber) {
 // A subscriber calls about their oldest cancel that's due. If it has to wait for a hold, or for its
 // change to be made, that save will have them call again.
 fn Simulator.take_cancel(edit self, subscriber: Subscriber) {
+  claim carries_out_cancel(old self, self, subscriber)
+  claim uses_one_cancel(old self, self, subscriber)
   claim spares_others(old @disks, @disks, subscriber)
 
   cancel = @cancel_in_turn(subscriber) else return
@@ -273,7 +275,7 @@ fn Simulator.visit(edit self, subscriber: Subscriber) {
 // If no decision about the held change is due, the line that gives one will bring the clerk back.
 // So will an earlier cancel, once it has been dealt with.
 fn Simulator.use_scripted_decision(edit self, subscriber: Subscriber, held_number: Int) {
-  if @cancel_in_turn(subscriber) is not none { return }
+  if @backlog.cancel_in_turn(subscriber, held_number) is not none { return }
   decision = @backlog.next_decision(subscriber, held_number) else return
   if @resolve(subscriber, decision.resolution) {
     @backlog.remove_decision(subscriber, held_number)
