@@ -96,4 +96,5 @@ Rules 1 to 7 hold for drawn and scripted runs alike.
 - A cancel with the same time as its change is refused if it's on an earlier line.
 - The report keeps its six rules. A cancelled change that comes back, or a cancel that's passed
   over, breaks the one about the house's records. A cancel that the script doesn't call for loses a
-  change, and one of a change that isn't behind a hold breaks the rule about holds.
+  change. One of a change that isn't behind a hold, or that goes ahead of an earlier decision,
+  breaks the rule about holds.

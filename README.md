@@ -66,9 +66,11 @@ correction:
     ...
 
 ## Running your own changes
-`--script FILE` takes the changes and the clerk's decisions from a file, and adds outages:
+`--script FILE` takes the changes and the clerk's decisions from a file, and adds cancels and
+outages:
 
     TIME SUBSCRIBER CHANGE
+    TIME SUBSCRIBER cancel #K
     TIME clerk SUBSCRIBER #K correct CHANGE
     TIME clerk SUBSCRIBER #K withdraw
     TIME down house LENGTH
@@ -83,11 +85,17 @@ time, and ties in the file's order.
 - A decision is carried out once its time has come, change #K is held and the publisher is up. If a
   correction is rejected, that change's next decision is used. A change with none left stays held,
   which breaks no rule. `--no-clerk` leaves every decision unused.
+- A cancel takes change #K out of the outbox, if it's waiting behind a held change. The other
+  changes keep their numbers, and the report counts it as cancelled. A cancel of a change that's
+  held, gets through or is already cancelled is unused, as is a decision for a cancelled change.
+  `--no-clerk` doesn't stop cancels.
+- The order of the lines decides whether a cancel is in time, and the faults don't. It waits for a
+  rejection that's still on its way, and goes ahead of any later decision, but not an earlier one.
 - An outage takes the node down as a crash does, for at least LENGTH. Outages may overlap.
 - Drawn faults still apply, by default until 2 minutes after the file's latest time or outage's end.
   `--duration` limits only them.
-- A malformed line, a publisher that doesn't exist or a decision for a change that the file lacks is
-  refused, and named by its line number.
+- A malformed line, a publisher that doesn't exist, a decision or cancel for a change that the file
+  lacks, or a cancel that comes before its change is refused, and named by its line number.
 - `--changes`, `--subscribers`, `--mistakes` and `--clerk-time` can't be used with a script.
 
 `--records` replaces the report of one scripted or drawn run with where each subscriber ends up. If
@@ -111,8 +119,10 @@ a rule broke, it prints the usual report instead.
       unused decision on line 7
     subscriber 7: active at "4 Fir St"
 
-A script of two million lines takes about 20 seconds and 1.2 GB. While the house is down, every
-resend is simulated, so three days of that with 1,000 subscribers waiting take about 15 seconds.
+A script of two million lines takes about 20 seconds and 1.4 GB. While the house is down, every
+resend is simulated, so three days of that with 1,000 subscribers waiting take about 15 seconds. A
+cancel costs more the further its change is from either end of the outbox. If one subscriber cancels
+100,000 waiting changes in random order, that takes about 6 seconds, and 300,000 take 45.
 
 ## How it works
 - A publisher saves each change in its subscriber's outbox. It sends only the oldest, as a
@@ -122,14 +132,15 @@ resend is simulated, so three days of that with 1,000 subscribers waiting take a
   serial and the verdict in one write, and then sends a **reply**. A repeat gets the saved verdict.
 - A rejection puts a hold on that one outbox. A clerk's correction goes out under a new serial, so
   late copies of the rejected request and its reply do nothing.
+- A change behind a hold has never been sent, so a cancel is one save, and the house isn't told.
 
 The nodes' rules are in src/publisher.stet, src/outbox.stet, src/house.stet and
 src/subscription.stet. They see only what's saved, and return a list of effects, which
 src/simulator.stet may cut short with a crash. What they save is in src/disks.stet. src/audit.stet
 checks a run with books of its own, and in src/flow.stet it follows each change from node to node.
 
-src/script.stet reads a script. Once a line's time has come, its change or decision waits in
-src/backlog.stet until the publisher has saved it. The audit compares the run with the script in
+src/script.stet reads a script. Once a line's time has come, its change, cancel or decision waits
+in src/backlog.stet until the publisher has saved it. The audit compares the run with the script in
 src/fidelity.stet.
 
 ## What's proved
@@ -138,11 +149,14 @@ and publishers on one network. It allows any loss, delay and repetition of messa
 before, between or after a step's effects. It assumes that a save is atomic and durable, and that
 messages aren't altered. For every such run, and for each subscriber, whatever the others do:
 
-- The changes that have taken effect are the subscriber's first changes, as the clerk left them, in
-  order, with none skipped or repeated. If the outbox is empty, they're all of them.
+- The changes that have taken effect are the subscriber's first changes, as the clerk and their
+  cancels left them, in order, with none skipped or repeated. If the outbox is empty, they're all of
+  them.
 - Each of them was valid, and the house's record is exactly what they lead to. So nothing gets past
-  an invalid change until a clerk corrects or withdraws it.
+  an invalid change until a clerk corrects or withdraws it, unless it's cancelled before its turn.
 - Only an invalid change is held, and only a held change can be corrected or withdrawn.
+- A cancelled change never takes effect, and one that took effect is never cancelled. A cancel
+  removes the change that it names if that's behind a held one, and otherwise removes nothing.
 - An outbox with changes and no hold always has a timer set to send the oldest. One request and one
   reply that get through are then enough to settle that change, or to hold it if it's invalid.
 
@@ -158,15 +172,20 @@ That proof has no clock, so it doesn't say when a timer fires or a message gets 
   has an honest disk. The house judges the next request against that subscriber's record, and
   answers it or a repeat of it. A publisher adds one change to a caller's outbox, saves the verdict
   that it's waiting for, and lifts a hold when a clerk visits, unless a script has no decision due
-  for that change. It resends when a timer fires, unless it has crashed since, or the run has given
-  up after a minute with no progress and no outage of the house.
+  for that change, or an earlier cancel. When a subscriber calls to cancel, it carries out their
+  oldest cancel that's due, if that change is behind a hold and the clerk has no earlier decision.
+  It resends when a timer fires, unless it has crashed since, or the run has given up after a minute
+  with no progress and no outage of the house.
 - With an honest disk, wherever the publisher crashes, a script's call either leaves the outbox and
   the caller's backlog as they were, or moves their oldest change from the backlog to the outbox. A
   script's visit either uses nothing, or carries out the backlog's first decision for the held
-  change, and uses up that one and no other.
+  change, and uses up that one and no other, and never while an earlier cancel is in the backlog. A
+  call to cancel either leaves the outbox alone, or removes just the change that the subscriber's
+  first cancel in the backlog names, and uses up that cancel. It never drops a cancel whose change
+  is behind a hold without carrying it out.
 
-These stop at the simulator's agenda. That timers, arrivals, visits and a script's lines are put on
-it, and come off it on time, is only tested.
+These stop at the simulator's agenda. That timers, arrivals, calls, visits and a script's lines are
+put on it, and come off it on time, is only tested.
 
 **The rules by themselves.** The house accepts exactly the valid changes, and gives a true reason
 for each rejection. It never mails to a blank address, and never ends a suspension without a start.
@@ -185,6 +204,10 @@ In a scripted run it also checks that every change in the file is made, in its s
 and never early, and no other. Each decision has to be the next for the change that's held, and not
 early, so none is used twice. A change may stay held only with no decision left, or no clerk.
 
+A cancelled change may never be judged, or be left in the outbox. Each cancel has to be one that the
+file gives for that change, not early, and of a change behind a hold. None may be passed over, or go
+ahead of an earlier decision about the held change.
+
 ## What's only tested
 - That a whole run is the same, event for event, with and without other subscribers' holds. This
   covers waits that the audit and the proofs can't see.
@@ -192,8 +215,10 @@ early, so none is used twice. A change may stay held only with no decision left,
   crashes, and the timers that it sets after a restart.
 - That a subscriber who's turned away calls again, and that each message arrives on time.
 - That a request has just one timer, that the wait between resends doubles, and that runs repeat.
-- That with honest disks, a script's changes and decisions alone decide the records. Generated
-  scripts, under generated faults, are compared with a plain model that has no nodes or network.
-- Reading a script, that a decision is carried out as soon as it can be, and how long an outage lasts.
+- That with honest disks, a script's changes, decisions and cancels alone decide the records.
+  Generated scripts, under generated faults, are compared with a plain model that has no nodes or
+  network.
+- Reading a script, that a decision or a cancel is carried out as soon as it can be, and how long an
+  outage lasts.
 - The audit itself, and the printed report and records. The tests give the audit wrong runs to catch,
   and check that with lying disks it fails just the drawn runs that did harm.
