@@ -156,7 +156,8 @@ messages aren't altered. For every such run, and for each subscriber, whatever t
   an invalid change until a clerk corrects or withdraws it, unless it's cancelled before its turn.
 - Only an invalid change is held, and only a held change can be corrected or withdrawn.
 - A cancelled change never takes effect, and one that took effect is never cancelled. A cancel
-  removes the change that it names if that's behind a held one, and otherwise removes nothing.
+  removes the change that it names if that's behind a held one and the publisher doesn't crash
+  before the save. Otherwise it removes nothing.
 - An outbox with changes and no hold always has a timer set to send the oldest. One request and one
   reply that get through are then enough to settle that change, or to hold it if it's invalid.
 
