@@ -158,35 +158,46 @@ messages aren't altered. For every such run, and for each subscriber, whatever t
 - A cancelled change never takes effect, and one that took effect is never cancelled. A cancel
   removes the change that it names if that's behind a held one and the publisher doesn't crash
   before the save. Otherwise it removes nothing.
-- An outbox with changes and no hold always has a timer set to send the oldest. One request and one
-  reply that get through are then enough to settle that change, or to hold it if it's invalid.
+- An outbox with changes and no hold always has a timer set to send the oldest. If neither node
+  crashes, one request and one reply that get through are then enough to settle that change, or to
+  hold it if it's invalid.
 
-That proof has no clock, so it doesn't say when a timer fires or a message gets through.
+That proof has no clock, and a crashed node restarts at once. So it doesn't say when a timer fires,
+a message gets through or a node comes back.
 
 **The simulator's steps.** These are proved of the code that the command runs, one step at a time:
 
 - A step for one subscriber leaves everyone else's outbox and record alone. A crash, an outage or a
   restart changes nobody's.
-- Each request that's sent carries the oldest change in the outbox of the subscriber that it names,
-  and that outbox isn't held.
-- Whoever else is held, a node does its part within the step, if it's up, isn't about to crash and
-  has an honest disk. The house judges the next request against that subscriber's record, and
-  answers it or a repeat of it. A publisher adds one change to a caller's outbox, saves the verdict
-  that it's waiting for, and lifts a hold when a clerk visits, unless a script has no decision due
-  for that change, or an earlier cancel. When a subscriber calls to cancel, it carries out their
-  oldest cancel that's due, if that change is behind a hold and the clerk has no earlier decision.
-  It resends when a timer fires, unless it has crashed since, or the run has given up after a minute
-  with no progress and no outage of the house.
-- With an honest disk, wherever the publisher crashes, a script's call either leaves the outbox and
-  the caller's backlog as they were, or moves their oldest change from the backlog to the outbox. A
-  script's visit either uses nothing, or carries out the backlog's first decision for the held
-  change, and uses up that one and no other, and never while an earlier cancel is in the backlog. A
-  call to cancel either leaves the outbox alone, or removes just the change that the subscriber's
-  first cancel in the backlog names, and uses up that cancel. It never drops a cancel whose change
-  is behind a hold without carrying it out.
+- Each request that's sent carries its subscriber's oldest unsettled change, and never a held one.
 
-These stop at the simulator's agenda. That timers, arrivals, calls, visits and a script's lines are
-put on it, and come off it on time, is only tested.
+With honest disks, a node that's up and isn't about to crash does its part at once, whoever else is
+held:
+
+- The house judges a subscriber's next request against their record, and answers it or a repeat.
+- A publisher adds one change to a caller's outbox, and saves the verdict that it's waiting for.
+- It resends when a timer fires, unless it has crashed since setting the timer, or the run has given
+  up after a minute with no progress and no outage of the house.
+- A clerk's visit lifts a hold. In a script, that needs a decision that's due for the held change,
+  with no earlier cancel waiting.
+- A call to cancel carries out the subscriber's next cancel, if its change is behind a hold and the
+  clerk has no earlier decision waiting for the held change.
+
+With honest disks, wherever the publisher crashes, a step of a script is done whole or not at all:
+
+- A call moves the subscriber's next change from the backlog to the outbox.
+- A clerk's visit carries out the next decision for the held change, and uses up just that decision.
+  It never goes ahead of the subscriber's next cancel, if that's earlier.
+- A call to cancel uses up the subscriber's next cancel. It removes just the change that the cancel
+  names if that's behind a hold, and otherwise nothing.
+
+These proofs don't cover a whole run. They leave out two things:
+
+- That each line of a script enters the backlog as written and in order, and stays until it's used.
+  So it isn't proved that a decision or a cancel is never early, is used at most once, or goes to
+  the change that the file names. The audit checks those on every run.
+- That timers, arrivals, calls, visits and a script's lines are scheduled, and happen on time.
+  That's only tested.
 
 **The rules by themselves.** The house accepts exactly the valid changes, and gives a true reason
 for each rejection. It never mails to a blank address, and never ends a suspension without a start.
@@ -222,4 +233,5 @@ ahead of an earlier decision about the held change.
 - Reading a script, that a decision or a cancel is carried out as soon as it can be, and how long an
   outage lasts.
 - The audit itself, and the printed report and records. The tests give the audit wrong runs to catch,
-  and check that with lying disks it fails just the drawn runs that did harm.
+  and check that with lying disks it fails just the drawn runs that did harm. They don't try
+  delays of minutes, with which it can fail a harmless run. See [REVIEWS.md](REVIEWS.md).
