@@ -76,3 +76,72 @@ With `--seed 10`:
   a start, the rest of the file becomes the address.
 - **Should the message for an unknown word mention `cancel`?** `2s 1 cancle #2` gets
   `expected start, suspend or move`.
+
+## 2027-01-06, second review, of c38a71e
+One bug, which is the last review's bug 2 reached by two more routes. I found none with honest disks.
+The code hasn't changed since that review, so its bugs and questions still stand.
+
+### What I tried
+The last review compared where runs end. I looked at when things happen, and at what's printed.
+
+- 10,000 generated runs, scripted and drawn, whose traces I checked with a program of my own. Each
+  scripted change, decision and cancel was carried out as soon as it could be, and never early.
+  Outages, restarts and resends kept their times, and no node acted while it was down. The report's
+  counts and `--follow` agreed with the trace. For a fifth of them I checked the sums of `--runs`.
+- The same runs through older builds. Those with no cancel print what they did before cancels
+  (b78f43d), byte for byte. Drawn ones also print what they did before scripts (ad06b65).
+- 3,000 drawn runs, whose `--records` matched their traces.
+- 80,000 runs of one subscriber with lying disks. I grouped the failures by which save was dropped
+  and what the audit said.
+- Misspelt, repeated and empty options, `--script -`, 30 ways to write a time, and a full disk for
+  the output. Also addresses that look like commands, two scripts joined, a script cut short or
+  replaced during a run, and the program's own output as a script.
+- Large runs of other shapes: 50,000 outages after a rush of 300,000 subscribers, 200,000
+  corrections of one change, 300,000 cancels of one change, and 100,000 publishers. Each took under
+  10 seconds.
+
+### Bugs
+**1. After a dropped correction, a proper cancel or decision is blamed for breaking a hold.** No
+line has to be repeated. Run each script with
+`--loss 0 --repeats 0 --delays 0 --crashes 0 --dropped-saves 20 --trace`. With `--seed 8`:
+
+    0s 1 move
+    1s 1 suspend
+    2s clerk 1 #1 correct move
+    3s 1 cancel #2
+
+- Right answer: a report about #1, whose correction the disk dropped at 2.000. Without line 4, the
+  program gives one: `no change is lost` and `change #1 never took effect`. The cancel is proper,
+  since #1 is still held. Honest disks carry it out too.
+- The program prints `BROKEN  a rejected change holds up its subscriber until a clerk acts` and
+  `change #2 was cancelled, but wasn't behind a held change`. Nothing got past the hold.
+
+With `--seed 10`:
+
+    0s 1 move
+    2s clerk 1 #1 correct move
+    3s clerk 1 #1 correct start 1 Oak St
+
+- Right answer: a report of the lost correction, as without line 3.
+- The program prints `a clerk touched a change that wasn't rejected`, under the rule about holds.
+  The run's only change was rejected at 0.008, and is still held when the clerk comes back.
+
+A first cancel after a dropped withdrawal also gets `wasn't behind a held change`. Exit code 1 is
+right in all of these.
+
+### For the owner to decide
+- **When the house's disk loses a change, should the report name that change?** Run this with the
+  options above and `--seed 1`. The house drops its save of #1, so the subscription never starts.
+  The report counts `1 applied`, and says under `no change is lost` that `change #2 never took
+  effect`. That's true, but #2 is invalid and is still in the outbox. Only the trace shows that #1
+  was the one lost.
+
+      0s 1 start 1 Oak St
+      1s 1 move
+
+- **Should a byte that isn't UTF-8 be named by its line?** Other bad lines are. Here the whole
+  message is `outbox: "t.txt": it isn't UTF-8 text`, so one bad byte in a long script is hard to
+  find.
+- **Should an address be allowed control characters?** If a damaged file ends in NUL bytes after
+  `0s 1 start A`, the house accepts them as part of the address, and the exit code is 0. `--records`
+  prints those, and a terminal's escape codes, as they are.
