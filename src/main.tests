@@ -394,6 +394,19 @@ test "a script that can't be read, or has a malformed line, is refused" with sce
   })
 }
 
+test "lone CRs, NULs and escape codes are refused, and aren't printed" with scenarios {
+  (day, line, code) = each(
+    ("# Monday\r0s 1 start 1 Oak St\r1s 1 suspend\r", 1, "000D"),
+    ("0s 1 start 1 Oak St\r1s 1 suspend\r", 1, "000D"),
+    ("0s\t1\tstart 1 Oak St\r\n\r\n1s 2 start 2 Elm St\u{0}\u{0}\u{0}", 3, "0000"),
+    ("0s 1 start 1 Oak St\n1s 1 move \u{1b}[2J\u{7}\n", 2, "001B"),
+  )
+  stderr = "outbox: line {line}: it has a control character, U+{code}\n"
+  with_tool(() => {
+    expect run_script(day, "--records") == CommandResult { exit_code: 2, stderr }
+  })
+}
+
 test "the options for drawing changes are refused with a script, even at their defaults"
     with scenarios {
   (option, value) = each(
