@@ -192,7 +192,7 @@ test "--records is for a single run" with scenarios {
   })
 }
 
-fn run_script(text: Str, options: Str = "") -> CommandResult {
+fn run_script(text: [u8], options: Str = "") -> CommandResult {
   write_file("day.txt", text)
   run_command("--script day.txt {options}")
 }
@@ -404,6 +404,57 @@ test "lone CRs, NULs and escape codes are refused, and aren't printed" with scen
   stderr = "outbox: line {line}: it has a control character, U+{code}\n"
   with_tool(() => {
     expect run_script(day, "--records") == CommandResult { exit_code: 2, stderr }
+  })
+}
+
+// It's all ASCII, and has each kind of line. Each ends with a CR, so that any other CR is damage.
+const sound_day = "# Monday\r\n\r\n0s\t1 start A\r\n1s 1 move\r\n2s 1 suspend\r\n3s 1 cancel #3\r\n"
+  + "4s clerk 1 #2 correct move B\r\n \t\r\n5s down house 1s\r\n # done\r"
+
+type Control = Int where 0 <= it <= 0x9f, it <= 0x1f or it >= 0x7f, it != 0x09, it != 0x0a
+type HighByte = u8 where it >= 0x80
+type Damage = control(Control) | stray(HighByte)
+
+test "wherever a script is damaged, and however, that line is refused and nothing is run" (
+  damage: Damage,
+) with scenarios {
+  (bytes, problem) = match damage {
+    :control(code) =>
+      ("{Char(u8(code))}".into_bytes(), "it has a control character, U+{code.hex(4).upper_ascii()}")
+    :stray(byte) => (List.filled(1, u8(byte)), "it isn't UTF-8 text")
+  }
+
+  with_tool(() => {
+    for at in 0..=sound_day.size {
+      // Between a CR and its LF, the first thing that's wrong would be the CR.
+      if sound_day[..at].ends_with("\r") { continue }
+      stderr = "outbox: line {sound_day[..at].count("\n") + 1}: {problem}\n"
+      expect run_script(concat([sound_day[..at], bytes, sound_day[at..]]), "--trace")
+        == CommandResult { exit_code: 2, stderr }
+    }
+  })
+}
+
+test "any other character may be in a comment or an address" (character: Char) with scenarios {
+  if character is '\n' or Control.of(Int(character)) is not none { return }
+  (mark, ending) = (each("", "\u{feff}"), each("", "\r", "\n", "\r\n"))
+  with_tool(() => {
+    expect run_script("{mark}# {character}\n0s 1 start A{character}B{ending}", "--records")
+      == CommandResult { stdout: "subscriber 1: active at \"A{character}B\"\n" }
+  })
+}
+
+test "the first line that's malformed is named, whether it's damaged or misspelt" with scenarios {
+  flaws = [
+    (concat(["5s 1 suspend now"]), "it has too many words"),
+    (concat(["# twice\r\r"]), "it has a control character, U+000D"),
+    (concat(["\u{c}"]), "it has a control character, U+000C"),
+    (concat(["5s 1 move ", "é".bytes[..1]]), "it isn't UTF-8 text"),
+  ]
+  (first, second) = (flaws[each(0..4)], flaws[each(0..4)])
+  with_tool(() => {
+    expect run_script(concat(["0s 1 cancel #9\n", first.0, "\n", second.0]))
+      == CommandResult { exit_code: 2, stderr: "outbox: line 2: {first.1}\n" }
   })
 }
 
