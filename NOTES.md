@@ -22,6 +22,7 @@
 9. **A script's decision is used at most once,** never early, and only on the change that it names.
 10. **A cancelled change never takes effect,** whoever crashes.
 11. **A cancel is never carried out before its time,** and removes only the change that it names.
+12. **A script with a damaged line is refused,** and none of it is run.
 
 Rules 1 to 7 hold for drawn and scripted runs alike.
 
@@ -70,8 +71,8 @@ Rules 1 to 7 hold for drawn and scripted runs alike.
 - A run that would pass 30,000 simulated years is refused, with exit code 2.
 
 ### Scripts and records
-- A script is UTF-8, and its lines may end with CR LF. Any line may be indented, even a comment. A
-  `#` later in a line starts no comment.
+- A script may begin with a byte order mark. Any line may be indented, even a comment. A `#` later
+  in a line starts no comment.
 - TIME and LENGTH are one word each, so `1m30s` and not `1m 30s`. A subscriber, a publisher and K
   are plain digits, from 1 to 2^63 - 1.
 - A refusal names the first line that's malformed or has no such publisher. Only if there's none

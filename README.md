@@ -96,6 +96,9 @@ time, and ties in the file's order.
   `--duration` limits only them.
 - A malformed line, a publisher that doesn't exist, a decision or cancel for a change that the file
   lacks, or a cancel that comes before its change is refused, and named by its line number.
+- A damaged line is malformed, even if it's a comment. That's one that isn't UTF-8, or has a control
+  character (U+0000 to U+001F, or U+007F to U+009F), which the refusal gives by its number. Tabs are
+  allowed, and so is one CR just before an LF or the script's end. Lines are counted by their LFs.
 - `--changes`, `--subscribers`, `--mistakes` and `--clerk-time` can't be used with a script.
 
 `--records` replaces the report of one scripted or drawn run with where each subscriber ends up. If

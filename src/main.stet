@@ -102,7 +102,7 @@ fn load_script(edit options: Options) -> Script? {
     fail cli.invalid("outbox", "{system.unquoted_line(option)} can't be used with --script")
   }
 
-  loaded = script.parse(io.read_text(path), options.scenario.publishers)
+  loaded = script.parse(io.read(path), options.scenario.publishers)
   if not is_given("--duration") { options.scenario.duration = loaded.default_duration() }
   loaded
 }
@@ -113,7 +113,7 @@ fn main() -> u8 {
     return match e {
       cli.Error(error) => cli.report(error)
       io.Error(error) => io.report(2, "outbox: {error}")
-      BadLine(bad) => io.report(2, "outbox: line {bad.number}: {bad.problem.message}")
+      BadLine(bad) => io.report(2, "outbox: {bad}")
     }
   }
 

@@ -10,6 +10,7 @@ import ./subscription { Change }
 const aftermath = 2m
 
 const separators = ascii_set(" \t")
+const byte_order_mark = "\u{feff}"
 
 pub type Action =
   | change(Subscriber, Change)
@@ -23,9 +24,19 @@ pub data Line { number: Int, at: Period, action: Action }
 // The lines that do something, in the file's order.
 pub data Script { lines: List<Line> }
 
-pub data BadLine { number: Int, problem: Problem }
+pub data BadLine { number: Int, problem: Problem, character: Char? = none }
+
+// The character goes by its number, since a terminal would hide it or obey it.
+pub BadLine is Shown {
+  fn text(self) -> LogLine {
+    character = @character else return "line {@number}: {@problem.message}"
+    "line {@number}: {@problem.message}, U+{Int(character).hex(4).upper_ascii()}"
+  }
+}
 
 pub table Problem   | message: LogLine {
+  not_utf8          | "it isn't UTF-8 text"
+  control_character | "it has a control character"
   bad_time          | "expected a length of time, such as 250ms, 30s or 1h30m"
   bad_subscriber    | "expected a subscriber's number, from 1"
   bad_change        | "expected start, suspend or move"
@@ -38,11 +49,12 @@ pub table Problem   | message: LogLine {
   no_such_publisher | "that publisher's number is above --publishers"
 }
 
-pub fn parse(text: Str, publishers: Int) -> Script {
-  var lines = List<Line>()
-  for index, content in text.lines() {
+pub fn parse(file: [u8], publishers: Int) -> Script {
+  var lines = List<Line>(), number = 0
+  for bytes in (file.strip_prefix(byte_order_mark) else file).split('\n') {
+    number += 1
+    content = undamaged_text(number, bytes.strip_suffix("\r") else bytes)
     if content.is_blank() or content.trim().starts_with("#") { continue }
-    number = index + 1
     line = parse_line(number, content, publishers) catch Problem(problem) {
       fail BadLine { number, problem }
     }
@@ -53,6 +65,17 @@ pub fn parse(text: Str, publishers: Int) -> Script {
   script = Script { lines }
   script.check_change_numbers()
   script
+}
+
+fn undamaged_text(number: Int, bytes: [u8]) -> Str {
+  text = bytes.utf8() else fail BadLine { number, problem: :not_utf8 }
+  for character in text.chars {
+    if character is '\u{0}'..='\u{1f}' | '\u{7f}'..='\u{9f}' and character != '\t' {
+      fail BadLine { number, problem: :control_character, character }
+    }
+  }
+
+  text
 }
 
 // A decision may come before its change, so this needs the whole file.
