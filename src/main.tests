@@ -103,6 +103,24 @@ test "a withdrawal that the disk drops is reported as a hold that stays, since n
   })
 }
 
+test "a run passes if late copies make up for a rejection that the house forgot" with scenarios {
+  options = "--seed 267 --subscribers 1 --changes 2 --duration 1s --mistakes 50 --clerk-time 0s "
+    + "--crashes 0 --loss 0 --repeats 50 --delays 30 --max-delay 5m --dropped-saves 20"
+  report = """
+    seed        267
+    changes     2 made, 2 applied, 0 withdrawn, 0 waiting
+    rejections  1 in all, 1 corrected, 0 withdrawn
+    flow        0 applied while another subscriber was held
+    messages    18 sent, 0 lost, 3 repeated, 4 delayed, 0 found their node down
+    crashes     0 at publishers, 0 at the house (0 between saving and replying)
+
+
+    """
+  with_tool(() => {
+    expect run_command(options) == CommandResult { stdout: report + every_rule_held }
+  })
+}
+
 test "a change that's applied twice doesn't leave minus one waiting" with scenarios {
   with_tool(() => {
     result = run_command(
