@@ -478,6 +478,17 @@ fn does_harm(scenario: Scenario, seed: Int) -> Bool {
   })
 }
 
+fn is_broken(scenario: Scenario, seed: Int) -> Bool {
+  var audit = Audit(scenario)
+  audit.finish(
+    simulator.run(scenario, seed, (now, event) => audit.watch(now, event)).disks
+  ) catch Violation(_) {
+    return true
+  }
+
+  false
+}
+
 test "with lying disks, the audit fails just the runs that did harm" (
   first_seed: u32,
   changes: Few,
@@ -499,14 +510,33 @@ test "with lying disks, the audit fails just the runs that did harm" (
   }
 
   for seed in Int(first_seed)..Int(first_seed) + 20 {
-    var audit = Audit(scenario), is_broken = false
-    audit.finish(
-      simulator.run(scenario, seed, (now, event) => audit.watch(now, event)).disks
-    ) catch Violation(_) {
-      is_broken = true
-    }
+    expect is_broken(scenario, seed) == does_harm(scenario, seed)
+  }
+}
 
-    expect is_broken == does_harm(scenario, seed)
+// With many rejections and many late copies, a run often stalls, and recovers long after its
+// publisher has stopped resending.
+test "however long the delays, the audit fails just the runs that did harm" (
+  first_seed: u32,
+  counts: (Few, Few),
+  minutes: u16,
+) {
+  scenario = Scenario {
+    subscribers: 1,
+    changes: counts.0 + 1,
+    crashes: counts.1 - 1,
+    max_delay: (Int(minutes) + 5) * 1m,
+    duration: 3s,
+    clerk_time: 0s,
+    mistakes: 80,
+    loss: 0,
+    repeats: 100,
+    delays: 50,
+    dropped_saves: 15,
+  }
+
+  for seed in Int(first_seed)..Int(first_seed) + 50 {
+    expect is_broken(scenario, seed) == does_harm(scenario, seed)
   }
 }
 
