@@ -23,6 +23,8 @@
 10. **A cancelled change never takes effect,** whoever crashes.
 11. **A cancel is never carried out before its time,** and removes only the change that it names.
 12. **A script with a damaged line is refused,** and none of it is run.
+13. **A run whose dropped saves did no harm passes the audit,** however long the delays. One where
+    they did harm fails.
 
 Rules 1 to 7 hold for drawn and scripted runs alike.
 

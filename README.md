@@ -236,5 +236,5 @@ ahead of an earlier decision about the held change.
 - Reading a script, that a decision or a cancel is carried out as soon as it can be, and how long an
   outage lasts.
 - The audit itself, and the printed report and records. The tests give the audit wrong runs to catch,
-  and check that with lying disks it fails just the drawn runs that did harm. They don't try
-  delays of minutes, with which it can fail a harmless run. See [REVIEWS.md](REVIEWS.md).
+  and check that with lying disks it fails just the drawn runs that did harm, with delays of up to
+  weeks.

@@ -378,6 +378,27 @@ test "a change that a disk dropped is reported as lost, and not as held up" {
   expect audit.finish(Disks()) fails Violation { rule: :none_lost, .. }
 }
 
+test "after a disk has lied, a change's silence counts from its turn" {
+  sending = Event.sent(:request(Request { ..request(2, move), serial: 2 }))
+  var audit = audited([
+    made(1, move),
+    made(2, move),
+    rejected(1, move),
+    :save_dropped(:house, ann),
+    corrected(start),
+  ])
+  for event in [
+    rejected(1, move),
+    applied(1, start, started),
+    :publisher_saved(ann, :acknowledge),
+  ] {
+    audit.watch(1h, event)
+  }
+
+  audit.watch(1h, sending)
+  expect audit.watch(1h + 8001ms, sending) fails Violation { rule: :others_flow, .. }
+}
+
 test "a house that forgot a rejection breaks no rule by rejecting that change again" {
   forgotten = [made(1, move), rejected(1, move), Event.save_dropped(:house, ann)]
   meanwhile: List<Event> = each([], [withdrawn], [corrected(start)])

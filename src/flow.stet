@@ -81,6 +81,9 @@ fn Ledger.watch_messages(edit self, now: Duration, event: Event) {
   match (@stage, event) {
     (:sent(serial) | :judged(serial), :sent(:request(other))) if other.serial != serial => {}
     (_, :sent(:request(_))) | (:judged(_), :publisher_saved(_, :acknowledge)) => @end_silence(now)
+    // Late copies may settle a change long after the resending has ended. The next one's turn has
+    // only now come.
+    (:unknown, :publisher_saved(_, :acknowledge)) => @silent_since = now
     else => {}
   }
 }
