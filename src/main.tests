@@ -661,6 +661,93 @@ test "a cancel that the disk drops is reported when its change comes back" with 
   })
 }
 
+const only_disks_fail = "--loss 0 --repeats 0 --delays 0 --crashes 0 --dropped-saves 20"
+
+// What a run of subscriber 1's script gives if it breaks a rule under `only_disks_fail`.
+fn broken_run(
+  seed: Int,
+  changes: Str,
+  rejections: Str,
+  rule: Rule,
+  detail: Str,
+  sent: Int = 2,
+) -> CommandResult {
+  stdout = """
+    seed        {seed}
+    changes     {changes}
+    rejections  {rejections}
+    flow        0 applied while another subscriber was held
+    messages    {sent} sent, 0 lost, 0 repeated, 0 delayed, 0 found their node down
+    crashes     0 at publishers, 0 at the house (0 between saving and replying)
+
+    BROKEN  {rule.statement}
+            seed {seed}, subscriber 1: {detail}
+
+    """
+  CommandResult { exit_code: 1, stdout }
+}
+
+test "a dropped cancel is reported, and not the cancel that repeats it" with scenarios {
+  day = "0s 1 move\n1s 1 suspend\n2s 1 cancel #2\n3s 1 cancel #2\n"
+  with_tool(() => {
+    expect run_script(day, "--seed 8 {only_disks_fail}") == broken_run(
+      seed: 8,
+      changes: "2 made, 0 applied, 0 withdrawn, 1 cancelled, 1 waiting",
+      rejections: "1 in all, 0 corrected, 0 withdrawn",
+      rule: :right_record,
+      detail: "change #2 is still in the outbox after cancellation",
+    )
+  })
+}
+
+test "a dropped correction is reported, and not the next cancel or decision" with scenarios {
+  (day, seed, changes) = each(
+    (
+      "0s 1 move\n1s 1 suspend\n2s clerk 1 #1 correct move\n3s 1 cancel #2\n",
+      8,
+      "2 made, 0 applied, 0 withdrawn, 0 cancelled, 2 waiting",
+    ),
+    (
+      "0s 1 move\n2s clerk 1 #1 correct move\n3s clerk 1 #1 correct start 1 Oak St\n",
+      10,
+      "1 made, 0 applied, 0 withdrawn, 1 waiting",
+    ),
+  )
+  with_tool(() => {
+    expect run_script(day, "--seed {seed} {only_disks_fail}") == broken_run(
+      seed,
+      changes,
+      rejections: "1 in all, 1 corrected, 0 withdrawn",
+      rule: :none_lost,
+      detail: "change #1 never took effect",
+    )
+  })
+}
+
+test "a dropped withdrawal is reported, and not the next cancel or decision" with scenarios {
+  (day, seed, changes) = each(
+    (
+      "0s 1 move\n1s 1 suspend\n2s clerk 1 #1 withdraw\n3s 1 cancel #2\n",
+      8,
+      "2 made, 0 applied, 1 withdrawn, 0 cancelled, 1 waiting",
+    ),
+    (
+      "0s 1 move\n2s clerk 1 #1 withdraw\n3s clerk 1 #1 withdraw\n",
+      10,
+      "1 made, 0 applied, 1 withdrawn, 0 waiting",
+    ),
+  )
+  with_tool(() => {
+    expect run_script(day, "--seed {seed} {only_disks_fail}") == broken_run(
+      seed,
+      changes,
+      rejections: "1 in all, 0 corrected, 1 withdrawn",
+      rule: :held_up,
+      detail: "change #1 is still in the outbox after withdrawal",
+    )
+  })
+}
+
 // If a change to the simulator alters these runs, update README.md too.
 test "README.md's examples" with scenarios {
   report = """
