@@ -1,4 +1,5 @@
 // An audit that passes everything would show nothing, so most of these give it a run that's wrong.
+import random { Rng }
 import ./events { Message }
 import ./messages { Reply }
 import ./scenario { Percent }
@@ -676,5 +677,94 @@ test "a script's change may not end up behind a hold if it has a cancel" {
   expect audited_against(text, stuck, scenario).finish(stuck_disks([])) fails Violation {
     rule: :right_record,
     ..,
+  }
+}
+
+// A script in which two subscribers are often held, and have many cancels and decisions.
+fn busy_day(edit rng: Rng) -> Text {
+  changes: List<Text> = ["start 1 Elm St", "move 2 Oak St", "move", "suspend"]
+  var day = ""
+  for who in 1..=2 {
+    var at = 0s, count = 0
+    for _ in 0..rng.between(1, 12) {
+      at += rng.below(2) * 1s
+      change = changes[rng.below(changes.size)]
+      if count == 0 or rng.chance(0.3) {
+        count += 1
+        day.add("{at} {who} {change}\n")
+        continue
+      }
+
+      number = rng.between(1, count)
+      day.add(match rng.below(3) {
+        0 => "{at} {who} cancel #{number}\n"
+        1 => "{at} clerk {who} #{number} withdraw\n"
+        else => "{at} clerk {who} #{number} correct {change}\n"
+      })
+    }
+  }
+
+  day
+}
+
+// The right report of the first cancel or decision that a disk dropped, among one subscriber's
+// events. It shares nothing with the audit's books.
+fn first_dropped(events: [Event]) -> (Rule, Text)? {
+  var front = 0  // The change that was last sent.
+  for at, event in events {
+    if event is :sent(:request(sent)) { front = sent.entry.number }
+    if events.get(at + 1) is not some(:save_dropped(_, _)) { continue }
+    match event {
+      :publisher_saved(_, :cancel(number)) => {
+        return (:right_record, "change #{number} is still in the outbox after cancellation")
+      }
+      :publisher_saved(_, :resolve(:withdraw)) => {
+        return (:held_up, "change #{front} is still in the outbox after withdrawal")
+      }
+      :publisher_saved(_, :resolve(:correct(_))) => {
+        return (:none_lost, "change #{front} never took effect")
+      }
+      else => {}
+    }
+  }
+
+  none
+}
+
+test "with lying disks, a report names what was dropped, and blames no cancel or decision" (
+  first_seed: u32,
+  rates: (Percent, Percent, Percent),
+  crashes: Few,
+  no_clerk: Bool,
+) {
+  (loss, repeats, delays) = rates
+  scenario = Scenario {
+    loss: loss / 2,
+    repeats,
+    delays,
+    crashes,
+    no_clerk,
+    duration: 20s,
+    dropped_saves: 15,
+  }
+
+  for seed in Int(first_seed)..Int(first_seed) + 50 {
+    var rng = random.new(seed)
+    day = script.parse(busy_day(edit rng), scenario.publishers)
+    var audit = Audit(scenario, day), seen = List<Event>(), is_over = false
+    {
+      ending = simulator.run(scenario, seed, (now, event) => {
+        seen.push(event)
+        audit.watch(now, event)
+      }, day)
+
+      is_over = true
+      audit.finish(ending.disks)
+    } catch Violation(violation) {
+      theirs = seen.filter(event => event.subscriber() == violation.subscriber)
+      if not is_over and theirs.last() is some(:publisher_saved(_, :cancel(_) | :resolve(_))) {
+        expect first_dropped(theirs) == (violation.rule, violation.detail)
+      }
+    }
   }
 }
