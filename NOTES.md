@@ -25,6 +25,8 @@
 12. **A script with a damaged line is refused,** and none of it is run.
 13. **A run whose dropped saves did no harm passes the audit,** however long the delays. One where
     they did harm fails.
+14. **What a BROKEN report says is true of the run,** and it never blames a proper cancel or
+    decision.
 
 Rules 1 to 7 hold for drawn and scripted runs alike.
 

@@ -2,7 +2,7 @@
 //
 // It keeps books of its own, and on purpose calls none of the nodes' rules and never works out
 // a serial. Otherwise one slip could be in both the nodes and their audit.
-part fidelity, flow
+part fidelity, flow, losses
 
 import ./disks { Disks }
 import ./events { Event, Node }
@@ -55,6 +55,8 @@ pub type Audit {
   served: Map<Node, Set<Subscriber>> = Map(),
   down: Set<Node> = Set(),
   duty: Duty? = none,
+  at_stake: Loss? = none,  // What's lost if the latest save is dropped.
+  first_losses: Map<Subscriber, Loss> = Map(),
 }
 
 pub fn Audit.new(scenario: Scenario, script: Script? = none) -> Audit {
@@ -65,10 +67,13 @@ pub fn Audit.new(scenario: Scenario, script: Script? = none) -> Audit {
 pub fn Audit.watch(edit self, now: Duration, event: Event) {
   @check_duty(now, event)
   @watch_nodes(now, event)
+  @watch_disks(event)
   @watch_script(now, event)
   edit ledger = @ledger(event.subscriber() else return)
   match event {
-    :publisher_saved(_, update) => ledger.publisher_saved(now, update)
+    :publisher_saved(_, update) => ledger.publisher_saved(now, update) catch Violation(found) {
+      fail @traced(found)
+    }
     :house_saved(request, account) => ledger.judged(request, account)
     // No fault excuses a wrong save.
     :sent(_) | :lost(_) | :repeated(_) | :delayed(_, _) | :received(_) | :missed(_) => {}
@@ -86,7 +91,7 @@ pub fn Audit.finish(self, disks: Disks) {
   for subscriber, ledger in @ledgers {
     if ledger.owed.first() is some(entry)
         and (not ledger.is_held or @expects_clerk(subscriber, entry.number)) {
-      fail ledger.violation(:none_lost, "change #{entry.number} never took effect")
+      fail Loss { number: entry.number }.violation(subscriber)
     }
 
     outbox = disks.outboxes.get(@scenario.publisher_of(subscriber))?.get(subscriber)
@@ -212,11 +217,14 @@ fn Ledger.check_turn(self, entry: Entry) {
 // An outbox has to end with just the changes that are owed.
 fn Ledger.check_left_over(self, queue: Deque<Entry>) {
   for entry in queue {
-    if entry.number >= @due() and not @removed.has(entry.number) { continue }
-    stays = "change #{entry.number} is still in the outbox"
-    removal =
-      @removed.get(entry.number) else fail @violation(:others_flow, "{stays} after it took effect")
-    fail @violation(removal.rule, "{stays} after {removal.name}")
+    number = entry.number
+    if @removed.get(number) is some(removal) {
+      fail Loss { number, removal }.violation(@subscriber)
+    }
+
+    if number < @due() {
+      fail @violation(:others_flow, "change #{number} is still in the outbox after it took effect")
+    }
   }
 
   if queue != @owed.filter(entry => not @removed.has(entry.number)) {
