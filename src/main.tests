@@ -748,6 +748,59 @@ test "a dropped withdrawal is reported, and not the next cancel or decision" wit
   })
 }
 
+test "a change that the house's disk lost is named, and not the one that's stuck" with scenarios {
+  with_tool(() => {
+    expect run_script("0s 1 start 1 Oak St\n1s 1 move\n", "--seed 1 {only_disks_fail}")
+      == broken_run(
+        seed: 1,
+        changes: "2 made, 1 applied, 0 withdrawn, 1 waiting",
+        rejections: "0 in all, 0 corrected, 0 withdrawn",
+        rule: :none_lost,
+        detail: "change #1 never took effect",
+        sent: 29,
+      )
+  })
+}
+
+test "a change that the publisher's disk lost is named, and not its cancel" with scenarios {
+  day = "0s 1 move\n1s 1 suspend\n2s 1 cancel #2\n3s clerk 1 #1 correct start 1 Oak St\n"
+  with_tool(() => {
+    expect run_script(day, "--seed 10 {only_disks_fail}") == broken_run(
+      seed: 10,
+      changes: "2 made, 0 applied, 0 withdrawn, 0 cancelled, 2 waiting",
+      rejections: "1 in all, 0 corrected, 0 withdrawn",
+      rule: :none_lost,
+      detail: "change #2 never took effect",
+    )
+  })
+}
+
+test "a lost change is named whatever follows it, and of several losses the earliest"
+    with scenarios {
+  withdrawals = "3s clerk 1 #1 withdraw\n4s clerk 1 #1 withdraw"
+  (day, seed, detail) = each(
+    // The house loses the last change, or the publisher loses one that's ahead of or behind
+    // another.
+    ("0s 1 start 1 Oak St", 1, "#1 never took effect"),
+    ("0s 1 move\n1s 1 suspend", 2, "#1 never took effect"),
+    ("0s 1 move\n1s 1 suspend", 10, "#2 never took effect"),
+    // The house loses #1 and the publisher #2, in that order and then in the other.
+    ("0s 1 start 1 Oak St\n1s 1 suspend", 24, "#1 never took effect"),
+    ("0s 1 start 1 Oak St\n0s 1 suspend", 22, "#2 never took effect"),
+    // The publisher loses #2 or its cancel, and then the first withdrawal.
+    ("0s 1 move\n1s 1 suspend\n{withdrawals}", 99, "#2 never took effect"),
+    (
+      "0s 1 move\n1s 1 suspend\n2s 1 cancel #2\n{withdrawals}",
+      121,
+      "#2 is still in the outbox after cancellation",
+    ),
+  )
+  with_tool(() => {
+    result = run_script(day, "--seed {seed} {only_disks_fail}")
+    expect result.exit_code == 1 and result.stdout.ends_with(": change {detail}\n")
+  })
+}
+
 // If a change to the simulator alters these runs, update README.md too.
 test "README.md's examples" with scenarios {
   report = """
