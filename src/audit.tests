@@ -707,8 +707,8 @@ fn busy_day(edit rng: Rng) -> Text {
   day
 }
 
-// The right report of the first cancel or decision that a disk dropped, among one subscriber's
-// events. It shares nothing with the audit's books.
+// The right report of the first change, cancel or decision that a disk dropped, among one
+// subscriber's events. It shares nothing with the audit's books.
 fn first_dropped(events: [Event]) -> (Rule, Text)? {
   var front = 0  // The change that was last sent.
   for at, event in events {
@@ -721,14 +721,46 @@ fn first_dropped(events: [Event]) -> (Rule, Text)? {
       :publisher_saved(_, :resolve(:withdraw)) => {
         return (:held_up, "change #{front} is still in the outbox after withdrawal")
       }
-      :publisher_saved(_, :resolve(:correct(_))) => {
+      :publisher_saved(_, :resolve(:correct(_)))
+          | :house_saved(_, Account { verdict: :applied, .. }) => {
         return (:none_lost, "change #{front} never took effect")
+      }
+      :publisher_saved(_, :add(entry)) => {
+        return (:none_lost, "change #{entry.number} never took effect")
       }
       else => {}
     }
   }
 
   none
+}
+
+// What there is to report of a subscriber, given their events up to where the audit stopped.
+fn true_report(events: [Event], is_over: Bool) -> (Rule, Text)? {
+  if not is_over and events.last() is some(:house_saved(judged, account)) {
+    number = judged.entry.number
+    if events.has(:publisher_saved(judged.subscriber, :cancel(number))) {
+      return (:right_record, "change #{number} came back after cancellation")
+    }
+
+    if account.verdict is :applied
+        and events[..events.size - 1].has(:house_saved(judged, account)) {
+      return (:only_once, "change #{number} was judged after it took effect")
+    }
+
+    return none
+  }
+
+  if first_dropped(events) is some(report) { return report }
+
+  // A house that forgot a rejection ignores the next request.
+  some(:sent(:request(ignored))) =
+    events.last_where(event => event is :sent(:request(_))) else return none
+  if not is_over or events.any(event => event is :house_saved(judged, _) and judged == ignored) {
+    return none
+  }
+
+  (:none_lost, "change #{ignored.entry.number} never took effect")
 }
 
 test "with lying disks, a report names what was dropped, and blames no cancel or decision" (
@@ -762,9 +794,7 @@ test "with lying disks, a report names what was dropped, and blames no cancel or
       audit.finish(ending.disks)
     } catch Violation(violation) {
       theirs = seen.filter(event => event.subscriber() == violation.subscriber)
-      if not is_over and theirs.last() is some(:publisher_saved(_, :cancel(_) | :resolve(_))) {
-        expect first_dropped(theirs) == (violation.rule, violation.detail)
-      }
+      expect true_report(theirs, is_over) == (violation.rule, violation.detail)
     }
   }
 }
