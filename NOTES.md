@@ -66,6 +66,11 @@ Rules 1 to 7 hold for drawn and scripted runs alike.
   lost, a change is repeated or stuck, or a record ends up wrong. After one, the audit doesn't
   expect the nodes to act at once for that subscriber, and the house may reject the same request
   again, which counts as one rejection.
+- The report names a subscriber's earliest loss in place of whatever it led to, but for two things
+  that are reported as they happen: a change that the house applies again, having lost it, and a
+  cancelled one that reaches the house.
+- A rejection that the house forgets loses no change. If it leaves a correction or the next change
+  stuck, the report says that that one never took effect.
 - Changes may be left waiting at the end only with `--no-clerk`, or at and behind a held change for
   which the script has no decision left.
 - The audit stops at the first broken rule, and `--runs` stops at that seed. The counts cover
@@ -99,7 +104,7 @@ Rules 1 to 7 hold for drawn and scripted runs alike.
     decision that frees the change leaves the cancel unused, even if an outage kept the change
     waiting past the cancel's time.
 - A cancel with the same time as its change is refused if it's on an earlier line.
-- The report keeps its six rules. A cancelled change that comes back, or a cancel that's passed
-  over, breaks the one about the house's records. A cancel that the script doesn't call for loses a
-  change. One of a change that isn't behind a hold, or that goes ahead of an earlier decision,
-  breaks the rule about holds.
+- The report keeps its six rules. A cancelled change that comes back, or a cancel that's passed over
+  with no loss to explain it, breaks the one about the house's records. A cancel that the script
+  doesn't call for loses a change. One of a change that isn't behind a hold, or that goes ahead of
+  an earlier decision, breaks the rule about holds.

@@ -223,6 +223,15 @@ A cancelled change may never be judged, or be left in the outbox. Each cancel ha
 file gives for that change, not early, and of a change behind a hold. None may be passed over, or go
 ahead of an earlier decision about the held change.
 
+If a rule breaks because a disk lost something, the report names that subscriber's earliest loss,
+even where a later line of the script would make up for it. NOTES.md has two exceptions.
+
+| A disk lost | The rule is about | The report says |
+|-|-|-|
+| a change or a correction | lost changes | `change #K never took effect` |
+| a withdrawal | holds | `change #K is still in the outbox after withdrawal` |
+| a cancel | the house's records | `change #K is still in the outbox after cancellation` |
+
 ## What's only tested
 - That a whole run is the same, event for event, with and without other subscribers' holds. This
   covers waits that the audit and the proofs can't see.
@@ -237,4 +246,4 @@ ahead of an earlier decision about the held change.
   outage lasts.
 - The audit itself, and the printed report and records. The tests give the audit wrong runs to catch,
   and check that with lying disks it fails just the drawn runs that did harm, with delays of up to
-  weeks.
+  weeks. For generated scripts, they check each BROKEN report's rule and words against the events.

@@ -87,7 +87,15 @@ pub fn Audit.watch(edit self, now: Duration, event: Event) {
 // Compares the books with what's on the disks when the run is over.
 pub fn Audit.finish(self, disks: Disks) {
   @finish_flow()
-  @finish_script()
+  {
+    @finish_script()
+    @finish_ledgers(disks)
+  } catch Violation(found) {
+    fail @traced(found)
+  }
+}
+
+fn Audit.finish_ledgers(self, disks: Disks) {
   for subscriber, ledger in @ledgers {
     if ledger.owed.first() is some(entry)
         and (not ledger.is_held or @expects_clerk(subscriber, entry.number)) {

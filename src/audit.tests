@@ -379,6 +379,14 @@ test "a change that a disk dropped is reported as lost, and not as held up" {
   expect audit.finish(Disks()) fails Violation { rule: :none_lost, .. }
 }
 
+test "the house's disk does no harm by dropping a last move to the same address" {
+  stay = Change.move("1 Elm St")
+  var disks = Disks()
+  disks.save_account(ann, Account { record: started })
+  audited(smooth + [made(2, stay), applied(2, stay, started), :save_dropped(:house, ann)])
+    .finish(disks)
+}
+
 test "after a disk has lied, a change's silence counts from its turn" {
   sending = Event.sent(:request(Request { ..request(2, move), serial: 2 }))
   var audit = audited([

@@ -2,19 +2,27 @@
 // with steps that are proper. A report names the loss instead.
 part of audit
 
-// A correction that a disk didn't keep, or else a change's removal.
+// A change, as made or corrected, that didn't take effect. With a removal, it's one that didn't
+// leave the outbox.
 type Loss { number: Int, removal: Removal? = none }
 
 // This comes before the ledger takes the save into account.
 fn Audit.watch_disks(edit self, event: Event) {
   match event {
     :publisher_saved(subscriber, update) => @at_stake = match update {
+      :add(entry) => Loss { number: entry.number }
       :resolve(:correct(_)) => Loss { number: @ledger(subscriber).due() }
       :resolve(:withdraw) => Loss { number: @ledger(subscriber).due(), removal: :withdrawal }
       :cancel(number) => Loss { number, removal: :cancellation }
-      :add(_) | :acknowledge | :hold(_) => none
+      :acknowledge | :hold(_) => none  // The publisher resends, and hears the verdict again.
     }
-    :house_saved(_, _) => @at_stake = none
+    :house_saved(request, account) => {
+      @at_stake = if account.verdict is :applied {
+        Loss { number: request.entry.number }
+      } else {
+        none
+      }
+    }
     :save_dropped(_, subscriber) => if @at_stake is some(loss) {
       _ = @first_losses.get_or_insert(subscriber, loss)
     }
