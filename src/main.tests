@@ -607,6 +607,10 @@ test "a cancel that's malformed, or comes before its change, is refused" with sc
       "0s 1 suspend\n1s 1 start 1 Oak St\n\n1h 1 cancel 2\n",
       "line 4: expected a change's number, such as #1",
     ),
+    (
+      "0s 1 move\n1s 1 suspend\n2s 1 cancle #2\n",
+      "line 3: expected start, suspend, move or cancel",
+    ),
   )
   with_tool(() => {
     expect run_script(day, "--records")
