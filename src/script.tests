@@ -58,6 +58,28 @@ test "a malformed line is named, with its problem" {
   panic("the line was accepted")
 }
 
+// Returns "" if the line is accepted.
+fn refusal_of(line: Str) -> Text {
+  _ = parse("0s 1 suspend\n{line}", 3) catch BadLine(bad) { return "{bad}" }
+  ""
+}
+
+test "a wrong or missing word is told just the words that would do in its place" {
+  lead = each("5s 1", "5s clerk 1 #1", "5s clerk 1 #1 correct", "5s down")
+  rest = each(
+    "start A",
+    "suspend",
+    "move A",
+    "cancel #1",
+    "correct suspend",
+    "withdraw",
+    "house 1s",
+    "publisher 1 1s",
+  )
+  is_offered = refusal_of("{lead} {each("", "oops")}").contains(rest.cut(' ').0)
+  expect is_offered == refusal_of("{lead} {rest}").is_empty()
+}
+
 test "a decision names one of its subscriber's changes, wherever that is in the file" {
   changes = "\n9s 4 suspend\n9s 5 suspend\n8s 4 suspend"
   expect action_of("0s clerk 4 #2 withdraw{changes}") == :decision(Subscriber(4), 2, :withdraw)
