@@ -39,6 +39,7 @@ pub table Problem   | message: LogLine {
   control_character | "it has a control character"
   bad_time          | "expected a length of time, such as 250ms, 30s or 1h30m"
   bad_subscriber    | "expected a subscriber's number, from 1"
+  bad_call          | "expected start, suspend, move or cancel"
   bad_change        | "expected start, suspend or move"
   bad_number        | "expected a change's number, such as #1"
   bad_decision      | "expected correct or withdraw"
@@ -171,16 +172,16 @@ fn parse_call(subscriber: Subscriber, edit words: Words) -> Action {
     return :cancel(subscriber, parse_change_number(words.next()))
   }
 
-  :change(subscriber, parse_change(verb, edit words))
+  :change(subscriber, parse_change(verb, edit words) else fail Problem.bad_call)
 }
 
 // A blank address is for the house to reject.
-fn parse_change(verb: Str, edit words: Words) -> Change {
+fn parse_change(verb: Str, edit words: Words) -> Change? {
   match verb {
     "start" => :start(words.take_rest())
     "suspend" => :suspend
     "move" => :move(words.take_rest())
-    else => fail Problem.bad_change
+    else => none
   }
 }
 
@@ -188,8 +189,10 @@ fn parse_decision(edit words: Words) -> Action {
   subscriber = parse_subscriber(words.next())
   change_number = parse_change_number(words.next())
   match words.next() {
-    "correct" =>
-      :decision(subscriber, change_number, :correct(parse_change(words.next(), edit words)))
+    "correct" => {
+      change = parse_change(words.next(), edit words) else fail Problem.bad_change
+      :decision(subscriber, change_number, :correct(change))
+    }
     "withdraw" => :decision(subscriber, change_number, :withdraw)
     else => fail Problem.bad_decision
   }

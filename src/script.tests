@@ -24,9 +24,9 @@ test "a malformed line is named, with its problem" {
     ("5s 0 suspend", Problem.bad_subscriber),
     ("5s -1 suspend", Problem.bad_subscriber),
     ("5s 9223372036854775808 suspend", Problem.bad_subscriber),
-    ("5s 1", Problem.bad_change),
-    ("5s 1 Suspend", Problem.bad_change),
-    ("5s 1 started", Problem.bad_change),
+    ("5s 1", Problem.bad_call),
+    ("5s 1 Suspend", Problem.bad_call),
+    ("5s 1 started", Problem.bad_call),
     ("5s 1 suspend until May", Problem.extra_words),
     ("5s 1 cancel", Problem.bad_number),
     ("5s 1 cancel 1", Problem.bad_number),
