@@ -1,10 +1,8 @@
 # Notes
 
 ## Open questions
-- Should a cancel be lost, or won, by a slow network or an outage? The ticket cancels a change "if
-  it's waiting behind a held change", but at a given moment that depends on the faults, and rule 8
-  says that the records mustn't. I kept rule 8, so the order of the script's lines decides. See
-  "Cancels" below.
+- Of several losses, is "the earliest" the first to happen, or the lowest change number? They differ
+  if the publisher loses #2 before the house loses #1. I took the first to happen, so that's #2.
 
 ## Rules that must always hold
 1. **No change is lost.** Once my publisher has saved a valid change, it takes effect, whatever is

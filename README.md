@@ -140,7 +140,8 @@ cancel costs more the further its change is from either end of the outbox. If on
 The nodes' rules are in src/publisher.stet, src/outbox.stet, src/house.stet and
 src/subscription.stet. They see only what's saved, and return a list of effects, which
 src/simulator.stet may cut short with a crash. What they save is in src/disks.stet. src/audit.stet
-checks a run with books of its own, and in src/flow.stet it follows each change from node to node.
+checks a run with books of its own, and in src/flow.stet it follows each change from node to node. In
+src/losses.stet it remembers what a disk dropped, so that a report can name it.
 
 src/script.stet reads a script. Once a line's time has come, its change, cancel or decision waits
 in src/backlog.stet until the publisher has saved it. The audit compares the run with the script in
