@@ -3,6 +3,9 @@
 ## Open questions
 - Of several losses, is "the earliest" the first to happen, or the lowest change number? They differ
   if the publisher loses #2 before the house loses #1. I took the first to happen, so that's #2.
+- Should a lost change be named even where another report would be true, such as `change #2 was
+  saved as #1` or `the house's disk ends with the wrong record`? I took it that it should, since
+  those don't say which change to chase.
 
 ## Rules that must always hold
 1. **No change is lost.** Once my publisher has saved a valid change, it takes effect, whatever is
