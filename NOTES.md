@@ -1,12 +1,5 @@
 # Notes
 
-## Open questions
-- Of several losses, is "the earliest" the first to happen, or the lowest change number? They differ
-  if the publisher loses #2 before the house loses #1. I took the first to happen, so that's #2.
-- Should a lost change be named even where another report would be true, such as `change #2 was
-  saved as #1` or `the house's disk ends with the wrong record`? I took it that it should, since
-  those don't say which change to chase.
-
 ## Rules that must always hold
 1. **No change is lost.** Once my publisher has saved a valid change, it takes effect, whatever is
    lost and whoever crashes, unless I cancel it.
@@ -69,7 +62,8 @@ Rules 1 to 7 hold for drawn and scripted runs alike.
   again, which counts as one rejection.
 - The report names a subscriber's earliest loss in place of whatever it led to, but for two things
   that are reported as they happen: a change that the house applies again, having lost it, and a
-  cancelled one that reaches the house.
+  cancelled one that reaches the house. The earliest loss is the first to happen, whatever its
+  change's number.
 - A rejection that the house forgets loses no change. If it leaves a correction or the next change
   stuck, the report says that that one never took effect.
 - Changes may be left waiting at the end only with `--no-clerk`, or at and behind a held change for
