@@ -13,6 +13,51 @@ const every_rule_held = """
 
   """
 
+// The counts at the top of a report. The defaults are those of a run in which nothing goes wrong.
+data Counts {
+  seed: Int = 1,
+  last_seed: Int? = none,  // If there were several runs.
+  changes: Text,
+  rejections: Text = "0 in all, 0 corrected, 0 withdrawn",
+  flow: Int = 0,
+  sent: Int,
+  mishaps: Text = "0 lost, 0 repeated, 0 delayed, 0 found their node down",
+  crashes: Text = "0 at publishers, 0 at the house (0 between saving and replying)",
+}
+
+fn Counts.written(self) -> Text {
+  seeds = if @last_seed is some(last) {
+    "seeds       {@seed} to {last}"
+  } else {
+    "seed        {@seed}"
+  }
+
+  """
+    {seeds}
+    changes     {@changes}
+    rejections  {@rejections}
+    flow        {@flow} applied while another subscriber was held
+    messages    {@sent} sent, {@mishaps}
+    crashes     {@crashes}
+
+    """
+}
+
+fn passing_report(counts: Counts) -> CommandResult {
+  CommandResult { stdout: "{counts.written()}\n{every_rule_held}" }
+}
+
+// The rule is broken for subscriber 1.
+fn broken_report(counts: Counts, rule: Rule, detail: Str) -> CommandResult {
+  stdout = """
+    {counts.written()}
+    BROKEN  {rule.statement}
+            seed {counts.seed}, subscriber 1: {detail}
+
+    """
+  CommandResult { exit_code: 1, stdout }
+}
+
 test "a run with no mistakes applies every change" with scenarios {
   with_tool(() => {
     result = run_command("--changes 50 --mistakes 0")
@@ -106,19 +151,15 @@ test "a withdrawal that the disk drops is reported as a hold that stays, since n
 test "a run passes if late copies make up for a rejection that the house forgot" with scenarios {
   options = "--seed 267 --subscribers 1 --changes 2 --duration 1s --mistakes 50 --clerk-time 0s "
     + "--crashes 0 --loss 0 --repeats 50 --delays 30 --max-delay 5m --dropped-saves 20"
-  report = """
-    seed        267
-    changes     2 made, 2 applied, 0 withdrawn, 0 waiting
-    rejections  1 in all, 1 corrected, 0 withdrawn
-    flow        0 applied while another subscriber was held
-    messages    18 sent, 0 lost, 3 repeated, 4 delayed, 0 found their node down
-    crashes     0 at publishers, 0 at the house (0 between saving and replying)
+  counts = Counts {
+    seed: 267,
+    changes: "2 made, 2 applied, 0 withdrawn, 0 waiting",
+    rejections: "1 in all, 1 corrected, 0 withdrawn",
+    sent: 18,
+    mishaps: "0 lost, 3 repeated, 4 delayed, 0 found their node down",
+  }
 
-
-    """
-  with_tool(() => {
-    expect run_command(options) == CommandResult { stdout: report + every_rule_held }
-  })
+  with_tool(() => { expect run_command(options) == passing_report(counts) })
 }
 
 test "a change that's applied twice doesn't leave minus one waiting" with scenarios {
@@ -630,19 +671,15 @@ test "the report counts a cancelled change, though the subscriber had to call ag
     3h clerk 1 #2 withdraw
 
     """
-  report = """
-    seed        1
-    changes     4 made, 2 applied, 1 withdrawn, 1 cancelled, 0 waiting
-    rejections  1 in all, 0 corrected, 1 withdrawn
-    flow        0 applied while another subscriber was held
-    messages    6 sent, 0 lost, 0 repeated, 0 delayed, 0 found their node down
-    crashes     1 at publishers, 0 at the house (0 between saving and replying)
+  counts = Counts {
+    changes: "4 made, 2 applied, 1 withdrawn, 1 cancelled, 0 waiting",
+    rejections: "1 in all, 0 corrected, 1 withdrawn",
+    sent: 6,
+    crashes: "1 at publishers, 0 at the house (0 between saving and replying)",
+  }
 
-
-    """
   with_tool(() => {
-    expect run_script(day, "--loss 0 --repeats 0 --delays 0 --crashes 0")
-      == CommandResult { stdout: report + every_rule_held }
+    expect run_script(day, "--loss 0 --repeats 0 --delays 0 --crashes 0") == passing_report(counts)
     expect run_script(day, "--runs 50 {rough}").stdout.lines()[1]
       == "changes     200 made, 100 applied, 50 withdrawn, 50 cancelled, 0 waiting"
   })
@@ -667,40 +704,18 @@ test "a cancel that the disk drops is reported when its change comes back" with 
 
 const only_disks_fail = "--loss 0 --repeats 0 --delays 0 --crashes 0 --dropped-saves 20"
 
-// What a run of subscriber 1's script gives if it breaks a rule under `only_disks_fail`.
-fn broken_run(
-  seed: Int,
-  changes: Str,
-  rejections: Str,
-  rule: Rule,
-  detail: Str,
-  sent: Int = 2,
-) -> CommandResult {
-  stdout = """
-    seed        {seed}
-    changes     {changes}
-    rejections  {rejections}
-    flow        0 applied while another subscriber was held
-    messages    {sent} sent, 0 lost, 0 repeated, 0 delayed, 0 found their node down
-    crashes     0 at publishers, 0 at the house (0 between saving and replying)
-
-    BROKEN  {rule.statement}
-            seed {seed}, subscriber 1: {detail}
-
-    """
-  CommandResult { exit_code: 1, stdout }
-}
-
 test "a dropped cancel is reported, and not the cancel that repeats it" with scenarios {
   day = "0s 1 move\n1s 1 suspend\n2s 1 cancel #2\n3s 1 cancel #2\n"
+  counts = Counts {
+    seed: 8,
+    changes: "2 made, 0 applied, 0 withdrawn, 1 cancelled, 1 waiting",
+    rejections: "1 in all, 0 corrected, 0 withdrawn",
+    sent: 2,
+  }
+
   with_tool(() => {
-    expect run_script(day, "--seed 8 {only_disks_fail}") == broken_run(
-      seed: 8,
-      changes: "2 made, 0 applied, 0 withdrawn, 1 cancelled, 1 waiting",
-      rejections: "1 in all, 0 corrected, 0 withdrawn",
-      rule: :right_record,
-      detail: "change #2 is still in the outbox after cancellation",
-    )
+    expect run_script(day, "--seed 8 {only_disks_fail}")
+      == broken_report(counts, :right_record, "change #2 is still in the outbox after cancellation")
   })
 }
 
@@ -717,14 +732,11 @@ test "a dropped correction is reported, and not the next cancel or decision" wit
       "1 made, 0 applied, 0 withdrawn, 1 waiting",
     ),
   )
+  counts = Counts { seed, changes, rejections: "1 in all, 1 corrected, 0 withdrawn", sent: 2 }
+
   with_tool(() => {
-    expect run_script(day, "--seed {seed} {only_disks_fail}") == broken_run(
-      seed,
-      changes,
-      rejections: "1 in all, 1 corrected, 0 withdrawn",
-      rule: :none_lost,
-      detail: "change #1 never took effect",
-    )
+    expect run_script(day, "--seed {seed} {only_disks_fail}")
+      == broken_report(counts, :none_lost, "change #1 never took effect")
   })
 }
 
@@ -741,41 +753,35 @@ test "a dropped withdrawal is reported, and not the next cancel or decision" wit
       "1 made, 0 applied, 1 withdrawn, 0 waiting",
     ),
   )
+  counts = Counts { seed, changes, rejections: "1 in all, 0 corrected, 1 withdrawn", sent: 2 }
+
   with_tool(() => {
-    expect run_script(day, "--seed {seed} {only_disks_fail}") == broken_run(
-      seed,
-      changes,
-      rejections: "1 in all, 0 corrected, 1 withdrawn",
-      rule: :held_up,
-      detail: "change #1 is still in the outbox after withdrawal",
-    )
+    expect run_script(day, "--seed {seed} {only_disks_fail}")
+      == broken_report(counts, :held_up, "change #1 is still in the outbox after withdrawal")
   })
 }
 
 test "a change that the house's disk lost is named, and not the one that's stuck" with scenarios {
+  counts = Counts { seed: 1, changes: "2 made, 1 applied, 0 withdrawn, 1 waiting", sent: 29 }
+
   with_tool(() => {
     expect run_script("0s 1 start 1 Oak St\n1s 1 move\n", "--seed 1 {only_disks_fail}")
-      == broken_run(
-        seed: 1,
-        changes: "2 made, 1 applied, 0 withdrawn, 1 waiting",
-        rejections: "0 in all, 0 corrected, 0 withdrawn",
-        rule: :none_lost,
-        detail: "change #1 never took effect",
-        sent: 29,
-      )
+      == broken_report(counts, :none_lost, "change #1 never took effect")
   })
 }
 
 test "a change that the publisher's disk lost is named, and not its cancel" with scenarios {
   day = "0s 1 move\n1s 1 suspend\n2s 1 cancel #2\n3s clerk 1 #1 correct start 1 Oak St\n"
+  counts = Counts {
+    seed: 10,
+    changes: "2 made, 0 applied, 0 withdrawn, 0 cancelled, 2 waiting",
+    rejections: "1 in all, 0 corrected, 0 withdrawn",
+    sent: 2,
+  }
+
   with_tool(() => {
-    expect run_script(day, "--seed 10 {only_disks_fail}") == broken_run(
-      seed: 10,
-      changes: "2 made, 0 applied, 0 withdrawn, 0 cancelled, 2 waiting",
-      rejections: "1 in all, 0 corrected, 0 withdrawn",
-      rule: :none_lost,
-      detail: "change #2 never took effect",
-    )
+    expect run_script(day, "--seed 10 {only_disks_fail}")
+      == broken_report(counts, :none_lost, "change #2 never took effect")
   })
 }
 
@@ -807,18 +813,17 @@ test "a lost change is named whatever follows it, and of several losses the earl
 
 // If a change to the simulator alters these runs, update README.md too.
 test "README.md's examples" with scenarios {
-  report = """
-    seed        1
-    changes     200 made, 192 applied, 8 withdrawn, 0 waiting
-    rejections  26 in all, 18 corrected, 8 withdrawn
-    flow        143 applied while another subscriber was held
-    messages    741 sent, 143 lost, 59 repeated, 64 delayed, 37 found their node down
-    crashes     14 at publishers, 6 at the house (1 between saving and replying)
+  counts = Counts {
+    changes: "200 made, 192 applied, 8 withdrawn, 0 waiting",
+    rejections: "26 in all, 18 corrected, 8 withdrawn",
+    flow: 143,
+    sent: 741,
+    mishaps: "143 lost, 59 repeated, 64 delayed, 37 found their node down",
+    crashes: "14 at publishers, 6 at the house (1 between saving and replying)",
+  }
 
-
-    """
   with_tool(() => {
-    expect run_command("") == CommandResult { stdout: report + every_rule_held }
+    expect run_command("") == passing_report(counts)
 
     story = run_command(
       "--seed 3810 --subscribers 1 --changes 2 --duration 3s --crashes 1 --mistakes 40 --trace"
