@@ -204,6 +204,20 @@ test "--runs adds up several seeds" with scenarios {
   })
 }
 
+test "with no faults and no mistakes, each change takes one request and one reply" with scenarios {
+  counts = Counts {
+    seed: 5,
+    last_seed: 7,
+    changes: "30 made, 30 applied, 0 withdrawn, 0 waiting",
+    sent: 60,
+  }
+
+  with_tool(() => {
+    expect run_command("--seed 5 --runs 3 --changes 10 --mistakes 0 {no_faults}")
+      == passing_report(counts)
+  })
+}
+
 test "--runs stops at a broken run, whose seed alone breaks it in the same way" with scenarios {
   with_tool(() => {
     options = "--changes 5 --dropped-saves 1"
@@ -257,6 +271,7 @@ fn run_script(text: [u8], options: Str = "") -> CommandResult {
 }
 
 const rough = "--loss 60 --repeats 50 --delays 50 --crashes 200"
+const no_faults = "--loss 0 --repeats 0 --delays 0 --crashes 0"
 
 test "a script's changes are made in order of time, and ties in the file's order" with scenarios {
   day = """
@@ -404,6 +419,27 @@ test "everything catches up after outages, however long after --duration they en
   })
 }
 
+test "outages that overlap count as one crash" with scenarios {
+  day = """
+    0s 1 suspend
+    1m down publisher 2 10m
+    5m down publisher 2 20m
+    6m 2 start 8 Birch St
+    7m 2 move 9 Birch St
+    1h clerk 1 #1 correct start 1 Oak St
+
+    """
+  counts = Counts {
+    changes: "3 made, 3 applied, 0 withdrawn, 0 waiting",
+    rejections: "1 in all, 1 corrected, 0 withdrawn",
+    flow: 2,
+    sent: 8,
+    crashes: "1 at publishers, 0 at the house (0 between saving and replying)",
+  }
+
+  with_tool(() => { expect run_script(day, no_faults) == passing_report(counts) })
+}
+
 test "an outage of a publisher that doesn't exist is refused" with scenarios {
   stderr = "outbox: line 1: that publisher's number is above --publishers\n"
   with_tool(() => {
@@ -500,6 +536,19 @@ test "any other character may be in a comment or an address" (character: Char) w
   with_tool(() => {
     expect run_script("{mark}# {character}\n0s 1 start A{character}B{ending}", "--records")
       == CommandResult { stdout: "subscriber 1: active at \"A{character}B\"\n" }
+  })
+}
+
+test "a line may be indented, and an address keeps its tabs and any #" with scenarios {
+  day = "\u{feff}  # Tuesday\r\n\t0s 1 start 1 Rue de l'Église\r\n"
+    + "1s 2 start Flat 2\t9 Elm St # rear\r\n2s 2 suspend\r"
+  stdout = """
+    subscriber 1: active at "1 Rue de l'Église"
+    subscriber 2: suspended at "Flat 2\t9 Elm St # rear"
+
+    """
+  with_tool(() => {
+    expect run_script(day, "--records") == CommandResult { stdout }
   })
 }
 
@@ -609,6 +658,33 @@ test "a change is judged without the cancelled one before it, and one that got t
   })
 }
 
+test "the earlier of a cancel and a decision wins, though an outage keeps both waiting"
+    with scenarios {
+  day = """
+    0s 1 start 1 Oak St
+    0s 2 start 5 Ash St
+    50s down house 1d
+    1m 1 move
+    2m 1 suspend
+    1h clerk 1 #2 correct move 2 Elm St
+    2h 1 cancel #3
+    1m 2 move
+    2m 2 suspend
+    1h 2 cancel #3
+    2h clerk 2 #2 correct move 6 Fir St
+
+    """
+  stdout = """
+    subscriber 1: suspended at "2 Elm St"
+      unused cancel on line 7
+    subscriber 2: active at "6 Fir St"
+
+    """
+  with_tool(() => {
+    expect run_script(day, "--records") == CommandResult { stdout }
+  })
+}
+
 test "--no-clerk doesn't stop cancels" with scenarios {
   stdout = """
     subscriber 2: not started
@@ -638,6 +714,28 @@ test "with --no-clerk, a cancel doesn't wait for an earlier decision" with scena
   })
 }
 
+test "with --no-clerk, a cancel that follows a decision takes out just its own change"
+    with scenarios {
+  day = """
+    0s clerk 1 #1 withdraw
+    1s 1 suspend
+    2s 1 start 1 Oak St
+    3s 1 move 2 Oak St
+    4s 1 cancel #2
+
+    """
+  stdout = """
+    subscriber 1: not started
+      held #1 (suspend): the subscription never started
+      waiting #3 (move to "2 Oak St")
+      unused decision on line 1
+
+    """
+  with_tool(() => {
+    expect run_script(day, "--records --no-clerk") == CommandResult { stdout }
+  })
+}
+
 test "a cancel that's malformed, or comes before its change, is refused" with scenarios {
   (day, problem) = each(
     (
@@ -656,6 +754,14 @@ test "a cancel that's malformed, or comes before its change, is refused" with sc
   with_tool(() => {
     expect run_script(day, "--records")
       == CommandResult { exit_code: 2, stderr: "outbox: {problem}\n" }
+  })
+}
+
+test "of several lines with a wrong change number, the first in the file is named" with scenarios {
+  day = "0s 1 suspend\n9s 1 cancel #2\n10s 1 suspend\n1s clerk 1 #3 withdraw\n2s 1 cancel #2\n"
+  stderr = "outbox: line 2: the file makes that change only after this cancel\n"
+  with_tool(() => {
+    expect run_script(day, "--records") == CommandResult { exit_code: 2, stderr }
   })
 }
 
@@ -679,7 +785,7 @@ test "the report counts a cancelled change, though the subscriber had to call ag
   }
 
   with_tool(() => {
-    expect run_script(day, "--loss 0 --repeats 0 --delays 0 --crashes 0") == passing_report(counts)
+    expect run_script(day, no_faults) == passing_report(counts)
     expect run_script(day, "--runs 50 {rough}").stdout.lines()[1]
       == "changes     200 made, 100 applied, 50 withdrawn, 50 cancelled, 0 waiting"
   })
@@ -702,7 +808,7 @@ test "a cancel that the disk drops is reported when its change comes back" with 
   })
 }
 
-const only_disks_fail = "--loss 0 --repeats 0 --delays 0 --crashes 0 --dropped-saves 20"
+const only_disks_fail = "{no_faults} --dropped-saves 20"
 
 test "a dropped cancel is reported, and not the cancel that repeats it" with scenarios {
   day = "0s 1 move\n1s 1 suspend\n2s 1 cancel #2\n3s 1 cancel #2\n"
@@ -808,6 +914,16 @@ test "a lost change is named whatever follows it, and of several losses the earl
   with_tool(() => {
     result = run_script(day, "--seed {seed} {only_disks_fail}")
     expect result.exit_code == 1 and result.stdout.ends_with(": change {detail}\n")
+  })
+}
+
+// The publisher loses #2 before the house loses #1.
+test "the earliest loss is the first to happen, whatever its number" with scenarios {
+  day = "0s 1 start 1 Oak St\n0s 1 suspend\n"
+  counts = Counts { seed: 22, changes: "2 made, 1 applied, 0 withdrawn, 1 waiting", sent: 2 }
+  with_tool(() => {
+    expect run_script(day, "--records --seed 22 {only_disks_fail}")
+      == broken_report(counts, :none_lost, "change #2 never took effect")
   })
 }
 
