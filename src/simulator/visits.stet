@@ -1,0 +1,34 @@
+// Subscribers' calls and clerks' visits, in drawn and scripted runs alike.
+part of simulator
+
+// A subscriber calls their publisher to make a change.
+fn Simulator.take_call(edit self, subscriber: Subscriber) {
+  claim takes_call(old self, self, subscriber)
+  claim keeps_scripts_order(old self, self, subscriber)
+  claim spares_others(old @disks, @disks, subscriber)
+
+  @disks.enroll(@scenario.publisher_of(subscriber), subscriber)
+  if @is_scripted { @make_scripted_change(subscriber) } else { @make_drawn_change(subscriber) }
+}
+
+// A clerk comes to the publisher to look at a held change.
+fn Simulator.visit(edit self, subscriber: Subscriber) {
+  claim releases_hold(old self, self, subscriber)
+  claim uses_one_decision(old self, self, subscriber)
+  claim spares_others(old @disks, @disks, subscriber)
+
+  outbox = @outbox(subscriber)
+  reason = outbox.hold else return
+  held = copy outbox.queue[0]
+  if @is_scripted {
+    @use_scripted_decision(subscriber, held.number)
+  } else if not @resolve(subscriber, people.clerks_resolution(held.change, reason, edit @rng)) {
+    @add_within(longest_retry, :clerk_visit(subscriber))
+  }
+}
+
+// Returns whether the publisher saved the clerk's decision.
+fn Simulator.resolve(edit self, subscriber: Subscriber, take resolution: Resolution) -> Bool {
+  decision = Decision { serial: @outbox(subscriber).serial, resolution }
+  @run_publisher(subscriber, publisher.on_decision(subscriber, @outbox(subscriber), decision))
+}
