@@ -17,7 +17,7 @@ import ./people
 import ./publisher { Decision, Timer }
 import ./scenario { Scenario }
 import ./script { Line, Script }
-import ./subscription { Subscription, judge }
+import ./subscription { Change, Reason, Subscription, judge }
 
 // Something that's due to happen.
 type Happening =
@@ -57,7 +57,7 @@ pub fn run<E>(
   report: fn(Duration, Event) fails E,
   script: Script? = none,
 ) -> Ending uses nothing {
-  var simulator = Simulator { scenario, rng: random.new(seed) }
+  var simulator = Simulator { scenario, rng: random.new(seed), is_scripted: script is not none }
   simulator.plan(script)
   while simulator.agenda.next() is some(happening) {
     simulator.handle(happening)
@@ -69,26 +69,8 @@ pub fn run<E>(
 }
 
 fn Simulator.plan(edit self, script: Script? = none) {
-  if script is some(given) {
-    agenda.check_reachable(given.end())  // Or it might resend for ages before it found out.
-    @is_scripted = true
-    for line in given.lines { @agenda.add(line.at, :line(Frozen.of(line))) }
-  } else {
-    for _ in 0..@scenario.changes {
-      subscriber = Subscriber(@rng.below(@scenario.subscribers) + 1)
-      @add_within(@scenario.duration, :call(subscriber))
-    }
-  }
-
-  for _ in 0..@scenario.crashes {
-    node: Node = if @rng.chance(0.5) {
-      :house
-    } else {
-      :publisher(@rng.below(@scenario.publishers) + 1)
-    }
-
-    @add_within(@scenario.duration, :crash(node))
-  }
+  if script is some(given) { @plan_lines(given) } else { @plan_drawn_calls() }
+  @plan_crashes()
 }
 
 fn Simulator.add_within(edit self, longest: Duration, take happening: Happening) {

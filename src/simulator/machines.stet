@@ -17,6 +17,18 @@ fn Simulator.machine(edit self, node: Node) -> edit Machine {
   @machines.get_or_insert(node, Machine {})
 }
 
+fn Simulator.plan_crashes(edit self) {
+  for _ in 0..@scenario.crashes {
+    node: Node = if @rng.chance(0.5) {
+      :house
+    } else {
+      :publisher(@rng.below(@scenario.publishers) + 1)
+    }
+
+    @add_within(@scenario.duration, :crash(node))
+  }
+}
+
 // If the node is to crash in this step, returns how many of its effects happen first.
 fn Simulator.choose_crash(edit self, node: Node, effect_count: Size) -> Int? {
   edit machine = @machine(node)
@@ -64,6 +76,5 @@ fn Simulator.restart(edit self, node: Node) {
     @run_publisher(subscriber, publisher.on_restart(subscriber, @outbox(subscriber)))
   }
 
-  waiting = @turned_away.swap_remove(node) else return
-  for happening in take waiting { @agenda.add(0s, happening) }
+  @recall_turned_away(node)
 }

@@ -2,6 +2,11 @@
 // publisher has saved it.
 part of simulator
 
+fn Simulator.plan_lines(edit self, script: Script) {
+  agenda.check_reachable(script.end())  // Or it might resend for ages before it found out.
+  for line in script.lines { @agenda.add(line.at, :line(Frozen.of(line))) }
+}
+
 fn Simulator.take_line(edit self, line: Line) {
   match line.action {
     :change(subscriber, change) => {
@@ -55,7 +60,7 @@ fn Simulator.take_cancel(edit self, subscriber: Subscriber) {
 
   @backlog.remove_cancel(subscriber, is_used)
   @call_to_cancel(subscriber)
-  if not @scenario.no_clerk { @agenda.add(0s, :clerk_visit(subscriber)) }
+  @send_for_clerk(subscriber)
 }
 
 // The cancel that has to be dealt with before a clerk may touch the subscriber's held change.
@@ -80,4 +85,9 @@ fn Simulator.use_scripted_decision(edit self, subscriber: Subscriber, held_numbe
 
 fn Simulator.wait_for_restart(edit self, subscriber: Subscriber, take happening: Happening) {
   @turned_away.get_or_insert(@node_of(subscriber), []).push(happening)
+}
+
+fn Simulator.recall_turned_away(edit self, restarted: Node) {
+  waiting = @turned_away.swap_remove(restarted) else return
+  for happening in take waiting { @agenda.add(0s, happening) }
 }

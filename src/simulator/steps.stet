@@ -32,6 +32,7 @@ fn Simulator.run_publisher(
     match effect {
       :save(update) => {
         @save_outbox(subscriber, update)
+        if update is :hold(_) { @announce_hold(subscriber) }
         has_saved = true
       }
       :send(request) => @send(:request(request))
@@ -49,15 +50,6 @@ fn Simulator.save_outbox(edit self, subscriber: Subscriber, update: Update) {
   @events.push(:publisher_saved(subscriber, update))
   if @disk_keeps_save(@node_of(subscriber), subscriber) {
     @disks.save_outbox(@scenario.publisher_of(subscriber), subscriber, update)
-  }
-
-  if update is :hold(_) and @is_scripted { @call_to_cancel(subscriber) }
-  if update is :hold(_) and not @scenario.no_clerk {
-    if @is_scripted {
-      @agenda.add(0s, :clerk_visit(subscriber))
-    } else {
-      @add_within(@scenario.clerk_time, :clerk_visit(subscriber))
-    }
   }
 }
 

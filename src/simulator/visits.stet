@@ -11,6 +11,21 @@ fn Simulator.take_call(edit self, subscriber: Subscriber) {
   if @is_scripted { @make_scripted_change(subscriber) } else { @make_drawn_change(subscriber) }
 }
 
+// A hold is what a clerk waits for, and so does any cancel that's due.
+fn Simulator.announce_hold(edit self, subscriber: Subscriber) {
+  @call_to_cancel(subscriber)
+  @send_for_clerk(subscriber)
+}
+
+fn Simulator.send_for_clerk(edit self, subscriber: Subscriber) {
+  if @scenario.no_clerk { return }
+  if @is_scripted {
+    @agenda.add(0s, :clerk_visit(subscriber))
+  } else {
+    @add_within(@scenario.clerk_time, :clerk_visit(subscriber))
+  }
+}
+
 // A clerk comes to the publisher to look at a held change.
 fn Simulator.visit(edit self, subscriber: Subscriber) {
   claim releases_hold(old self, self, subscriber)
@@ -22,8 +37,8 @@ fn Simulator.visit(edit self, subscriber: Subscriber) {
   held = copy outbox.queue[0]
   if @is_scripted {
     @use_scripted_decision(subscriber, held.number)
-  } else if not @resolve(subscriber, people.clerks_resolution(held.change, reason, edit @rng)) {
-    @add_within(longest_retry, :clerk_visit(subscriber))
+  } else {
+    @make_drawn_decision(subscriber, held.change, reason)
   }
 }
 
