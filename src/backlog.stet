@@ -4,22 +4,22 @@ import ./outbox { Resolution }
 import ./subscription { Change }
 
 // A clerk's decision, with its time and the line of the file that gives it.
-pub data Instruction { at: Duration, line: Int, resolution: Resolution }
+pub data ScriptedDecision { at: Duration, line_number: Int, resolution: Resolution }
 
-// A subscriber's cancel of the change with this number, with its time and its line.
-pub data Cancel { at: Duration, line: Int, number: Int }
+// A subscriber's cancel, with its time and the line of the file that gives it.
+pub data ScriptedCancel { at: Duration, line_number: Int, change_number: Int }
 
-pub type Kind = decision | cancel
+pub type LineKind = decision | cancel
 
 // A line that was never carried out.
-pub data Unused { line: Int, kind: Kind }
+pub data UnusedLine { number: Int, kind: LineKind }
 
 pub type Backlog {
   changes: Map<Subscriber, Deque<Change>> = Map(),  // Oldest first.
   // By subscriber and change number, oldest first.
-  decisions: Map<(Subscriber, Int), Deque<Instruction>> = Map(),
-  cancels: Map<Subscriber, Deque<Cancel>> = Map(),  // Oldest first.
-  missed_cancels: List<(Subscriber, Cancel)> = [],  // Those whose turn came too late.
+  decisions: Map<(Subscriber, Int), Deque<ScriptedDecision>> = Map(),
+  cancels: Map<Subscriber, Deque<ScriptedCancel>> = Map(),  // Oldest first.
+  unused_cancels: List<(Subscriber, ScriptedCancel)> = [],  // Those whose turn came too late.
 }
 
 pub fn Backlog.new() -> Backlog { Backlog {} }
@@ -50,39 +50,44 @@ pub fn Backlog.remove_change(edit self, subscriber: Subscriber) {
 pub fn Backlog.add_decision(
   edit self,
   subscriber: Subscriber,
-  number: Int,
-  take decision: Instruction,
+  change_number: Int,
+  take decision: ScriptedDecision,
 ) {
-  claim @decisions_on(subscriber, number)
-    == (old self).decisions_on(subscriber, number) + [decision]
-  claim keeps_other_decisions(old self, self, subscriber, number)
+  claim @decisions_on(subscriber, change_number)
+    == (old self).decisions_on(subscriber, change_number) + [decision]
+  claim keeps_other_decisions(old self, self, subscriber, change_number)
 
-  @decisions.get_or_insert((subscriber, number), Deque()).push_back(decision)
+  @decisions.get_or_insert((subscriber, change_number), Deque()).push_back(decision)
 }
 
-pub fn Backlog.next_decision(self, subscriber: Subscriber, number: Int) -> read Instruction? {
-  claim result == @decisions_on(subscriber, number).first()
+pub fn Backlog.next_decision(
+  self,
+  subscriber: Subscriber,
+  change_number: Int,
+) -> read ScriptedDecision? {
+  claim result == @decisions_on(subscriber, change_number).first()
 
-  @decisions.get((subscriber, number))?.first()
+  @decisions.get((subscriber, change_number))?.first()
 }
 
 // The publisher has saved the next decision about this change.
-pub fn Backlog.remove_decision(edit self, subscriber: Subscriber, number: Int) {
-  proved require @decisions_on(subscriber, number).size > 0
+pub fn Backlog.remove_decision(edit self, subscriber: Subscriber, change_number: Int) {
+  proved require @decisions_on(subscriber, change_number).size > 0
 
-  claim @decisions_on(subscriber, number) == (old self).decisions_on(subscriber, number)[1..]
-  claim keeps_other_decisions(old self, self, subscriber, number)
+  claim @decisions_on(subscriber, change_number)
+    == (old self).decisions_on(subscriber, change_number)[1..]
+  claim keeps_other_decisions(old self, self, subscriber, change_number)
 
-  @decisions[(subscriber, number)].pop_front()
+  @decisions[(subscriber, change_number)].pop_front()
 }
 
-pub fn Backlog.add_cancel(edit self, subscriber: Subscriber, cancel: Cancel) {
+pub fn Backlog.add_cancel(edit self, subscriber: Subscriber, cancel: ScriptedCancel) {
   claim @cancels_of(subscriber) == (old self).cancels_of(subscriber) + [cancel]
 
   @cancels.get_or_insert(subscriber, Deque()).push_back(cancel)
 }
 
-pub fn Backlog.next_cancel(self, subscriber: Subscriber) -> Cancel? {
+pub fn Backlog.next_cancel(self, subscriber: Subscriber) -> ScriptedCancel? {
   claim result == @cancels_of(subscriber).first()
 
   @cancels.get(subscriber)?.first()
@@ -90,10 +95,10 @@ pub fn Backlog.next_cancel(self, subscriber: Subscriber) -> Cancel? {
 
 // The subscriber's next cancel, unless a decision about their held change comes before it. Taking
 // the two in the script's order, however late the hold came, keeps the faults out of the records.
-pub fn Backlog.cancel_in_turn(self, subscriber: Subscriber, held_number: Int) -> Cancel? {
+pub fn Backlog.cancel_in_turn(self, subscriber: Subscriber, held_number: Int) -> ScriptedCancel? {
   cancel = try @next_cancel(subscriber)
   decision = @next_decision(subscriber, held_number) else return cancel
-  if (cancel.at, cancel.line) < (decision.at, decision.line) { cancel } else { none }
+  if (cancel.at, cancel.line_number) < (decision.at, decision.line_number) { cancel } else { none }
 }
 
 // The publisher has saved the subscriber's next cancel, or else has found that it's of no use.
@@ -103,28 +108,30 @@ pub fn Backlog.remove_cancel(edit self, subscriber: Subscriber, is_used: Bool) {
   claim @cancels_of(subscriber) == (old self).cancels_of(subscriber)[1..]
 
   cancel = @cancels[subscriber].pop_front() else panic("a cancel is due")
-  if not is_used { @missed_cancels.push((subscriber, cancel)) }
+  if not is_used { @unused_cancels.push((subscriber, cancel)) }
 }
 
 // Each subscriber's decisions and cancels that haven't been carried out, by rising line.
-pub fn Backlog.unused(self) -> Map<Subscriber, List<Unused>> {
-  var lines = Map<Subscriber, List<Unused>>()
+pub fn Backlog.unused(self) -> Map<Subscriber, List<UnusedLine>> {
+  var lines = Map<Subscriber, List<UnusedLine>>()
   for (subscriber, _), decisions in @decisions {
     for decision in decisions {
-      lines.get_or_insert(subscriber, []).push(Unused { line: decision.line, kind: :decision })
+      lines.get_or_insert(subscriber, [])
+        .push(UnusedLine { number: decision.line_number, kind: :decision })
     }
   }
 
-  var cancels = copy @missed_cancels
+  var cancels = copy @unused_cancels
   for subscriber, waiting in @cancels {
     for cancel in waiting { cancels.push((subscriber, cancel)) }
   }
 
   for (subscriber, cancel) in cancels {
-    lines.get_or_insert(subscriber, []).push(Unused { line: cancel.line, kind: :cancel })
+    lines.get_or_insert(subscriber, [])
+      .push(UnusedLine { number: cancel.line_number, kind: :cancel })
   }
 
-  for _, edit theirs in lines { theirs.sort_by(unused => unused.line) }
+  for _, edit theirs in lines { theirs.sort_by(unused => unused.number) }
   lines
 }
 
@@ -132,11 +139,19 @@ pub spec fn Backlog.changes_of(self, subscriber: Subscriber) -> [Change] {
   if @changes.get(subscriber) is some(changes) { changes.items() } else { [] }
 }
 
-pub spec fn Backlog.decisions_on(self, subscriber: Subscriber, number: Int) -> [Instruction] {
-  if @decisions.get((subscriber, number)) is some(decisions) { decisions.items() } else { [] }
+pub spec fn Backlog.decisions_on(
+  self,
+  subscriber: Subscriber,
+  change_number: Int,
+) -> [ScriptedDecision] {
+  if @decisions.get((subscriber, change_number)) is some(decisions) {
+    decisions.items()
+  } else {
+    []
+  }
 }
 
-pub spec fn Backlog.cancels_of(self, subscriber: Subscriber) -> [Cancel] {
+pub spec fn Backlog.cancels_of(self, subscriber: Subscriber) -> [ScriptedCancel] {
   if @cancels.get(subscriber) is some(cancels) { cancels.items() } else { [] }
 }
 
@@ -145,10 +160,10 @@ pub spec fn keeps_other_decisions(
   before: Backlog,
   after: Backlog,
   subscriber: Subscriber,
-  number: Int,
+  change_number: Int,
 ) -> Bool {
   every whose: Subscriber, which: Int {
-    (whose == subscriber and which == number)
+    (whose == subscriber and which == change_number)
       or after.decisions_on(whose, which) == before.decisions_on(whose, which)
   }
 }

@@ -7,8 +7,9 @@ pub type Subscriber = distinct Int where it >= 1
 // next serial, and so does a correction, so one serial always stands for one and the same entry.
 pub type Serial = Int where it >= 1
 
-// A change in an outbox. `number` is its place among its subscriber's changes, from 1. It's there
-// for people to refer to, and a correction keeps it.
+// A change in an outbox. `number` is its place among its subscriber's changes, from 1. A cancel
+// finds its change by that number, as a script's decision does. So a correction keeps it, and a
+// withdrawal or a cancel leaves a gap.
 pub data Entry { number: Int, change: Change }
 
 pub type Verdict = applied | rejected(Reason)

@@ -1,8 +1,8 @@
 // Puts into words where each subscriber ends up, for --records.
-import ./messages { Entry, Subscriber }
+import ./messages { Subscriber }
 import ./scenario { Scenario }
 import ./simulator { Ending }
-import ./timeline { change_text, record_text }
+import ./timeline { entry_text, record_text }
 
 // Covers each subscriber who made a change, by rising number.
 pub fn lines(scenario: Scenario, ending: Ending) -> List<Text> {
@@ -26,12 +26,10 @@ pub fn lines(scenario: Scenario, ending: Ending) -> List<Text> {
 
     if ending.unused.get(subscriber) is some(theirs) {
       for unused in theirs {
-        listing.push("  unused {unused.kind.name} on line {unused.line}")
+        listing.push("  unused {unused.kind.name} on line {unused.number}")
       }
     }
   }
 
   listing
 }
-
-fn entry_text(entry: Entry) -> Text { "#{entry.number} ({change_text(entry.change)})" }

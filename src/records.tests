@@ -1,10 +1,12 @@
 import ./audit { Audit, Violation }
-import ./backlog { Unused }
+import ./backlog { UnusedLine }
 import ./disks { Disks }
 import ./house { Account }
+import ./messages { Entry }
 import ./scenario { Percent }
 import ./script
 import ./subscription { Change, Subscription, judge }
+import ./timeline { change_text }
 
 test "subscribers come by rising number, with a held change as last corrected and those behind it" {
   (ann, bob, cy) = (Subscriber(10), Subscriber(9), Subscriber(2))
@@ -18,11 +20,11 @@ test "subscribers come by rising number, with a held change as last corrected an
   disks.enroll(2, cy)
   disks.save_account(cy, Account { record: :active("2 Ash St") })
 
-  var unused = Map<Subscriber, List<Unused>>()
+  var unused = Map<Subscriber, List<UnusedLine>>()
   unused[bob] = [
-    Unused { line: 4, kind: :decision },
-    Unused { line: 7, kind: :cancel },
-    Unused { line: 12, kind: :decision },
+    UnusedLine { number: 4, kind: :decision },
+    UnusedLine { number: 7, kind: :cancel },
+    UnusedLine { number: 12, kind: :decision },
   ]
   expect lines(Scenario {}, Ending { disks, unused }) == [
     `subscriber 2: active at "2 Ash St"`,

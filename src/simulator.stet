@@ -6,7 +6,7 @@ part simulator/progress
 
 import random { Rng }
 import ./agenda { Agenda }
-import ./backlog { Backlog, Cancel, Instruction, Unused }
+import ./backlog { Backlog, ScriptedCancel, ScriptedDecision, UnusedLine }
 import ./disks { Disks, spares_all, spares_others }
 import ./events { CrashPoint, Event, Message, Node }
 import ./house { Account }
@@ -47,7 +47,7 @@ type Simulator {
 }
 
 // What's left when a run is over.
-pub data Ending { disks: Disks, unused: Map<Subscriber, List<Unused>> }
+pub data Ending { disks: Disks, unused: Map<Subscriber, List<UnusedLine>> }
 
 // Runs until nothing is left to happen, and reports each event with its time. It may use no
 // port, so a real clock or outside randomness in a run wouldn't compile.

@@ -27,8 +27,8 @@ fn action(event: Event) -> Text {
   match event {
     :publisher_saved(_, update) => update_text(update)
     :house_saved(request, account) => match account.verdict {
-      :applied => "applies {entry_text(request.entry)}: now {record_text(account.record)}"
-      :rejected(reason) => "rejects {entry_text(request.entry)}: {reason.description}"
+      :applied => "applies change {entry_text(request.entry)}: now {record_text(account.record)}"
+      :rejected(reason) => "rejects change {entry_text(request.entry)}: {reason.description}"
     }
     :save_dropped(_, _) => "has that save DROPPED by its disk"
     :sent(message) => "sends {message_text(message)}"
@@ -55,7 +55,7 @@ fn node_text(node: Node) -> Text {
 
 fn update_text(update: Update) -> Text {
   match update {
-    :add(entry) => "saves {entry_text(entry)}"
+    :add(entry) => "saves change {entry_text(entry)}"
     :acknowledge => "takes the applied change out of the outbox"
     :hold(_) => "holds the rejected change for a clerk"
     :resolve(:correct(change)) => "corrects the held change to ({change_text(change)})"
@@ -75,7 +75,7 @@ fn verdict_text(verdict: Verdict) -> Str {
   if verdict is :applied { "applied" } else { "rejected" }
 }
 
-fn entry_text(entry: Entry) -> Text { "change #{entry.number} ({change_text(entry.change)})" }
+pub fn entry_text(entry: Entry) -> Text { "#{entry.number} ({change_text(entry.change)})" }
 
 pub fn change_text(change: Change) -> Text {
   match change {

@@ -21,7 +21,7 @@ spec fn Simulator.has_cancel_first(self, subscriber: Subscriber) -> Bool {
   decisions = @backlog.decisions_on(subscriber, outbox.queue[0].number)
   decisions.size == 0
     or cancels[0].at < decisions[0].at
-    or (cancels[0].at == decisions[0].at and cancels[0].line < decisions[0].line)
+    or (cancels[0].at == decisions[0].at and cancels[0].line_number < decisions[0].line_number)
 }
 
 // The oldest cancel that's due is carried out if its change is behind a hold, unless a clerk has an
@@ -31,8 +31,8 @@ spec fn carries_out_cancel(before: Simulator, after: Simulator, subscriber: Subs
   due = before.backlog.cancels_of(subscriber)
   if not before.is_working(before.node_of(subscriber)) or due.size == 0 { return true }
   if not (before.scenario.no_clerk or before.has_cancel_first(subscriber)) { return true }
-  had.place_behind_hold(due[0].number) is none
-    or is_updated(had, :cancel(due[0].number), after.outbox(subscriber))
+  had.place_behind_hold(due[0].change_number) is none
+    or is_updated(had, :cancel(due[0].change_number), after.outbox(subscriber))
 }
 
 // With an honest disk, a cancel's call takes out just the change that the oldest due cancel names,
@@ -46,10 +46,10 @@ spec fn uses_one_cancel(before: Simulator, after: Simulator, subscriber: Subscri
   due.size > 0
     and left == due[1..]
     and (before.scenario.no_clerk or before.has_cancel_first(subscriber))
-    and if had.place_behind_hold(due[0].number) is none {
-      identical(has, had) and had.hold is not none and due[0].number <= had.made
+    and if had.place_behind_hold(due[0].change_number) is none {
+      identical(has, had) and had.hold is not none and due[0].change_number <= had.made
     } else {
-      is_updated(had, :cancel(due[0].number), has)
+      is_updated(had, :cancel(due[0].change_number), has)
     }
 }
 

@@ -13,13 +13,18 @@ fn Simulator.take_line(edit self, line: Line) {
       @backlog.add_change(subscriber, change)
       @take_call(subscriber)
     }
-    :decision(subscriber, number, resolution) => {
-      decision = Instruction { at: line.at, line: line.number, resolution }
-      @backlog.add_decision(subscriber, number, decision)
+    :decision(subscriber, change_number, resolution) => {
+      decision = ScriptedDecision { at: line.at, line_number: line.number, resolution }
+      @backlog.add_decision(subscriber, change_number, decision)
       if not @scenario.no_clerk { @visit(subscriber) }
     }
-    :cancel(subscriber, number) => {
-      @backlog.add_cancel(subscriber, Cancel { at: line.at, line: line.number, number })
+    :cancel(subscriber, change_number) => {
+      @backlog.add_cancel(subscriber, ScriptedCancel {
+        at: line.at,
+        line_number: line.number,
+        change_number,
+      })
+
       @take_cancel(subscriber)
     }
     :outage(node, length) => @begin_outage(node, length)
@@ -50,8 +55,8 @@ fn Simulator.take_cancel(edit self, subscriber: Subscriber) {
   claim spares_others(old @disks, @disks, subscriber)
 
   cancel = @cancel_in_turn(subscriber) else return
-  if cancel.number > @outbox(subscriber).made { return }
-  effects = publisher.on_cancel(@outbox(subscriber), cancel.number)
+  if cancel.change_number > @outbox(subscriber).made { return }
+  effects = publisher.on_cancel(@outbox(subscriber), cancel.change_number)
   is_used = not effects.is_empty()
   if is_used and not @run_publisher(subscriber, effects) {
     @wait_for_restart(subscriber, :cancel_call(subscriber))
@@ -64,7 +69,7 @@ fn Simulator.take_cancel(edit self, subscriber: Subscriber) {
 }
 
 // The cancel that has to be dealt with before a clerk may touch the subscriber's held change.
-fn Simulator.cancel_in_turn(self, subscriber: Subscriber) -> Cancel? {
+fn Simulator.cancel_in_turn(self, subscriber: Subscriber) -> ScriptedCancel? {
   outbox = @outbox(subscriber)
   if outbox.hold is none { return none }
   if @scenario.no_clerk { return @backlog.next_cancel(subscriber) }
