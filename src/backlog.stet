@@ -19,7 +19,8 @@ pub type Backlog {
   // By subscriber and change number, oldest first.
   decisions: Map<(Subscriber, Int), Deque<ScriptedDecision>> = Map(),
   cancels: Map<Subscriber, Deque<ScriptedCancel>> = Map(),  // Oldest first.
-  unused_cancels: List<(Subscriber, ScriptedCancel)> = [],  // Those whose turn came too late.
+  // The cancels whose turn came too late, and the decisions that have no clerk.
+  left_unused: List<(Subscriber, UnusedLine)> = [],
 }
 
 pub fn Backlog.new() -> Backlog { Backlog {} }
@@ -102,36 +103,38 @@ pub fn Backlog.cancel_in_turn(self, subscriber: Subscriber, held_number: Int) ->
 }
 
 // The publisher has saved the subscriber's next cancel, or else has found that it's of no use.
-pub fn Backlog.remove_cancel(edit self, subscriber: Subscriber, is_used: Bool) {
+pub fn Backlog.remove_cancel(edit self, subscriber: Subscriber) {
   proved require @cancels_of(subscriber).size > 0
 
   claim @cancels_of(subscriber) == (old self).cancels_of(subscriber)[1..]
 
-  cancel = @cancels[subscriber].pop_front() else panic("a cancel is due")
-  if not is_used { @unused_cancels.push((subscriber, cancel)) }
+  @cancels[subscriber].pop_front()
 }
 
-// Each subscriber's decisions and cancels that haven't been carried out, by rising line.
+pub fn Backlog.leave_unused(edit self, subscriber: Subscriber, kind: LineKind, line_number: Int) {
+  @left_unused.push((subscriber, UnusedLine { number: line_number, kind }))
+}
+
+// Each subscriber's decisions and cancels that were left unused or are still waiting, by rising
+// line.
 pub fn Backlog.unused(self) -> Map<Subscriber, List<UnusedLine>> {
   var lines = Map<Subscriber, List<UnusedLine>>()
+  for (subscriber, line) in @left_unused { lines.get_or_insert(subscriber, []).push(line) }
   for (subscriber, _), decisions in @decisions {
     for decision in decisions {
-      lines.get_or_insert(subscriber, [])
-        .push(UnusedLine { number: decision.line_number, kind: :decision })
+      line = UnusedLine { number: decision.line_number, kind: :decision }
+      lines.get_or_insert(subscriber, []).push(line)
     }
   }
 
-  var cancels = copy @unused_cancels
-  for subscriber, waiting in @cancels {
-    for cancel in waiting { cancels.push((subscriber, cancel)) }
+  for subscriber, cancels in @cancels {
+    for cancel in cancels {
+      line = UnusedLine { number: cancel.line_number, kind: :cancel }
+      lines.get_or_insert(subscriber, []).push(line)
+    }
   }
 
-  for (subscriber, cancel) in cancels {
-    lines.get_or_insert(subscriber, [])
-      .push(UnusedLine { number: cancel.line_number, kind: :cancel })
-  }
-
-  for _, edit theirs in lines { theirs.sort_by(unused => unused.number) }
+  for _, edit theirs in lines { theirs.sort_by(line => line.number) }
   lines
 }
 
@@ -150,6 +153,8 @@ pub spec fn Backlog.decisions_on(
     []
   }
 }
+
+pub spec fn Backlog.has_no_decisions(self) -> Bool { @decisions.is_empty() }
 
 pub spec fn Backlog.cancels_of(self, subscriber: Subscriber) -> [ScriptedCancel] {
   if @cancels.get(subscriber) is some(cancels) { cancels.items() } else { [] }

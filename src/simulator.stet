@@ -45,6 +45,8 @@ type Simulator {
   beliefs: Map<Subscriber, Subscription> = Map(),  // What each subscriber thinks their record is.
   events: List<Event> = [],                        // Those that haven't been reported yet.
 }
+  // With no clerk, no decision waits for one.
+  claim if @scenario.no_clerk { @backlog.has_no_decisions() }
 
 // What's left when a run is over.
 pub data Ending { disks: Disks, unused: Map<Subscriber, List<UnusedLine>> }

@@ -15,15 +15,11 @@ fn Simulator.take_line(edit self, line: Line) {
     }
     :decision(subscriber, change_number, resolution) => {
       decision = ScriptedDecision { at: line.at, line_number: line.number, resolution }
-      @backlog.add_decision(subscriber, change_number, decision)
-      if not @scenario.no_clerk { @visit(subscriber) }
+      @hand_to_clerk(subscriber, change_number, decision)
     }
     :cancel(subscriber, change_number) => {
-      @backlog.add_cancel(subscriber, ScriptedCancel {
-        at: line.at,
-        line_number: line.number,
-        change_number,
-      })
+      cancel = ScriptedCancel { at: line.at, line_number: line.number, change_number }
+      @backlog.add_cancel(subscriber, cancel)
 
       @take_cancel(subscriber)
     }
@@ -54,26 +50,21 @@ fn Simulator.take_cancel(edit self, subscriber: Subscriber) {
   claim uses_one_cancel(old self, self, subscriber)
   claim spares_others(old @disks, @disks, subscriber)
 
-  cancel = @cancel_in_turn(subscriber) else return
-  if cancel.change_number > @outbox(subscriber).made { return }
-  effects = publisher.on_cancel(@outbox(subscriber), cancel.change_number)
-  is_used = not effects.is_empty()
-  if is_used and not @run_publisher(subscriber, effects) {
+  outbox = @outbox(subscriber)
+  if outbox.hold is none { return }
+  cancel = @backlog.cancel_in_turn(subscriber, outbox.queue[0].number) else return
+  if cancel.change_number > outbox.made { return }
+  effects = publisher.on_cancel(outbox, cancel.change_number)
+  if effects.is_empty() {
+    @backlog.leave_unused(subscriber, :cancel, cancel.line_number)
+  } else if not @run_publisher(subscriber, effects) {
     @wait_for_restart(subscriber, :cancel_call(subscriber))
     return
   }
 
-  @backlog.remove_cancel(subscriber, is_used)
+  @backlog.remove_cancel(subscriber)
   @call_to_cancel(subscriber)
   @send_for_clerk(subscriber)
-}
-
-// The cancel that has to be dealt with before a clerk may touch the subscriber's held change.
-fn Simulator.cancel_in_turn(self, subscriber: Subscriber) -> ScriptedCancel? {
-  outbox = @outbox(subscriber)
-  if outbox.hold is none { return none }
-  if @scenario.no_clerk { return @backlog.next_cancel(subscriber) }
-  @backlog.cancel_in_turn(subscriber, outbox.queue[0].number)
 }
 
 // If no decision about the held change is due, the line that gives one will bring the clerk back.

@@ -1,4 +1,8 @@
-// Subscribers' calls and clerks' visits, in drawn and scripted runs alike.
+// Subscribers' calls and clerks' visits. Only this part asks whether the people are drawn or
+// scripted, and whether there's a clerk.
+//
+// A clerk comes when a change is held, when a script's decision comes due, and when a cancel is out
+// of the way. One who's turned away by a publisher that's down comes again.
 part of simulator
 
 // A subscriber calls their publisher to make a change.
@@ -17,6 +21,7 @@ fn Simulator.announce_hold(edit self, subscriber: Subscriber) {
   @send_for_clerk(subscriber)
 }
 
+// A drawn clerk takes a while. A script's comes at once, since its lines have times of their own.
 fn Simulator.send_for_clerk(edit self, subscriber: Subscriber) {
   if @scenario.no_clerk { return }
   if @is_scripted {
@@ -24,6 +29,23 @@ fn Simulator.send_for_clerk(edit self, subscriber: Subscriber) {
   } else {
     @add_within(@scenario.clerk_time, :clerk_visit(subscriber))
   }
+}
+
+// The visit is made on the spot, so that it comes before the script's next line, even one with the
+// same time. With no clerk the decision never waits, so no cancel has to wait behind it.
+fn Simulator.hand_to_clerk(
+  edit self,
+  subscriber: Subscriber,
+  change_number: Int,
+  take decision: ScriptedDecision,
+) {
+  if @scenario.no_clerk {
+    @backlog.leave_unused(subscriber, :decision, decision.line_number)
+    return
+  }
+
+  @backlog.add_decision(subscriber, change_number, decision)
+  @visit(subscriber)
 }
 
 // A clerk comes to the publisher to look at a held change.
