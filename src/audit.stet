@@ -2,7 +2,7 @@
 //
 // It keeps books of its own, and on purpose calls none of the nodes' rules and never works out
 // a serial. Otherwise one slip could be in both the nodes and their audit.
-part fidelity, flow, losses
+part audit/ledger, audit/flow, audit/fidelity, audit/losses
 
 import ./disks { Disks }
 import ./events { Event, Node }
@@ -23,29 +23,6 @@ pub table Rule | statement: Str {
 }
 
 pub data Violation { rule: Rule, subscriber: Subscriber, detail: Text }
-
-// How a change may leave an outbox without taking effect, and what's broken if it comes back.
-table Removal  | rule: Rule {
-  withdrawal   | :held_up
-  cancellation | :right_record
-}
-
-// What the audit knows of one subscriber.
-type Ledger {
-  subscriber: Subscriber,
-  made: Int = 0,
-  // The changes that have yet to take effect, oldest first. A cancelled one is only taken out when
-  // it would come to the front.
-  owed: Deque<Entry> = Deque(),
-  removed: Map<Int, Removal> = Map(),  // By change number.
-  is_held: Bool = false,  // The oldest owed change was rejected, and no clerk has acted.
-  last_rejected: Request? = none,
-  silent_since: Duration = 0s,  // When a request was last sent, or became due.
-  has_restarted: Bool = false,  // The publisher has restarted, and not yet resent.
-  stage: Stage = :unsent,
-  in_transit: Int = 0,  // How many copies of this subscriber's messages are on their way.
-  record: Subscription = :not_started,
-}
 
 pub type Audit {
   scenario: Scenario,
@@ -113,145 +90,4 @@ fn Audit.finish_ledgers(self, disks: Disks) {
 
 fn Audit.ledger(edit self, subscriber: Subscriber) -> edit Ledger {
   @ledgers.get_or_insert(subscriber, Ledger { subscriber })
-}
-
-fn Ledger.publisher_saved(edit self, now: Duration, update: Update) {
-  match update {
-    :add(entry) => {
-      if entry.number != @made + 1 {
-        fail @violation(:none_lost, "change #{@made + 1} was saved as #{entry.number}")
-      }
-
-      if @owed.is_empty() { @silent_since = now }
-      @made += 1
-      @owed.push_back(entry)
-    }
-    :resolve(resolution) => {
-      if not @is_held {
-        fail @violation(:held_up, "a clerk touched a change that wasn't rejected")
-      }
-
-      match resolution {
-        :correct(change) => @owed[0].change = change
-        :withdraw => {
-          @removed[@owed[0].number] = :withdrawal
-          @settle_oldest()
-        }
-      }
-
-      @is_held = false
-      @silent_since = now
-    }
-    :cancel(number) => {
-      if not @is_behind_hold(number) {
-        fail @violation(:held_up, "change #{number} was cancelled, but wasn't behind a held change")
-      }
-
-      @removed[number] = :cancellation
-    }
-    // These are the publisher's own bookkeeping. If they're wrong, it shows at the house.
-    :acknowledge | :hold(_) => {}
-  }
-}
-
-fn Ledger.is_behind_hold(self, number: Int) -> Bool {
-  @is_held and @due() < number <= @made and not @removed.has(number)
-}
-
-fn Ledger.settle_oldest(edit self) {
-  @owed.pop_front()
-  while @owed.first() is some(entry) and @removed.has(entry.number) { @owed.pop_front() }
-}
-
-fn Ledger.judged(edit self, request: Request, account: Account) {
-  if @is_rejected_again(request, account) { return }
-  entry = request.entry
-  @check_turn(entry)
-  expected = record_after(@record, entry.change)
-  if (account.verdict is :applied) != (expected is not none) {
-    fail @violation(:right_record, "change #{entry.number} got the wrong verdict")
-  }
-
-  if expected is some(record) {
-    @record = record
-    @settle_oldest()
-  } else {
-    @is_held = true
-    @last_rejected = request
-  }
-
-  if account.record != @record {
-    fail @violation(:right_record, "change #{entry.number} left the wrong record")
-  }
-}
-
-// If its disk lied, the house may have forgotten a rejection. Making it again harms nobody.
-fn Ledger.is_rejected_again(self, request: Request, account: Account) -> Bool {
-  @stage is :unknown
-    and request == @last_rejected
-    and account.verdict is :rejected(_)
-    and account.record == @record
-}
-
-// The number of the oldest change that's owed, or else of the next to be made.
-fn Ledger.due(self) -> Int { @owed.first()?.number else (@made + 1) }
-
-// The house may judge only the oldest change that's owed, as it stands now.
-fn Ledger.check_turn(self, entry: Entry) {
-  name = "change #{entry.number}"
-  due = @due()
-  if entry.number > @made { fail @violation(:right_record, "{name} was never made") }
-  if @removed.get(entry.number) is some(removal) {
-    fail @violation(removal.rule, "{name} came back after {removal.name}")
-  }
-
-  if entry.number < due {
-    fail @violation(:only_once, "{name} was judged after it took effect")
-  }
-
-  if @is_held {
-    fail @violation(:held_up, "{name} was judged while #{due} was held")
-  }
-
-  if entry.number > due {
-    fail @violation(:in_order, "{name} was judged before #{due}")
-  }
-
-  if entry != @owed[0] {
-    fail @violation(:held_up, "{name} was judged in a form that's not current")
-  }
-}
-
-// An outbox has to end with just the changes that are owed.
-fn Ledger.check_left_over(self, queue: Deque<Entry>) {
-  for entry in queue {
-    number = entry.number
-    if @removed.get(number) is some(removal) {
-      fail Loss { number, removal }.violation(@subscriber)
-    }
-
-    if number < @due() {
-      fail @violation(:others_flow, "change #{number} is still in the outbox after it took effect")
-    }
-  }
-
-  if queue != @owed.filter(entry => not @removed.has(entry.number)) {
-    fail @violation(:none_lost, "the outbox doesn't hold just the changes that are owed")
-  }
-}
-
-fn Ledger.violation(self, rule: Rule, detail: Str) -> Violation {
-  Violation { rule, subscriber: @subscriber, detail }
-}
-
-// Returns none if the change is invalid.
-fn record_after(record: Subscription, change: Change) -> Subscription? {
-  match (change, record) {
-    (:start(address) | :move(address), _) if address.is_blank() => none
-    (:start(address), :not_started | :suspended(_)) => :active(address)
-    (:move(address), :active(_)) => :active(address)
-    (:move(address), :suspended(_)) => :suspended(address)
-    (:suspend, :active(address)) => :suspended(address)
-    else => none
-  }
 }
