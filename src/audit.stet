@@ -32,43 +32,50 @@ pub type Audit {
   served: Map<Node, Set<Subscriber>> = Map(),
   down: Set<Node> = Set(),
   duty: Duty? = none,
-  at_stake: Loss? = none,  // What's lost if the latest save is dropped.
-  first_losses: Map<Subscriber, Loss> = Map(),
+  losses: Losses = Losses {},
 }
 
 pub fn Audit.new(scenario: Scenario, script: Script? = none) -> Audit {
   Audit { scenario, wishes: script.map(given => wishes_in(given)) }
 }
 
-// Fails at the first event that breaks a rule.
+// Fails at the first event that breaks a rule. If it breaks several, the first check to fail gives
+// the report.
 pub fn Audit.watch(edit self, now: Duration, event: Event) {
+  // The duty that the last event left has to be checked before this one leaves another.
   @check_duty(now, event)
   @watch_nodes(now, event)
-  @watch_disks(event)
+
+  // The script is compared with the ledger as it stands before the event is entered.
   @watch_script(now, event)
-  edit ledger = @ledger(event.subscriber() else return)
+
+  subscriber = event.subscriber() else return
+  edit ledger = @ledgers.get_or_insert(subscriber, Ledger { subscriber })
   match event {
-    :publisher_saved(_, update) => ledger.publisher_saved(now, update) catch Violation(found) {
-      fail @traced(found)
+    :publisher_saved(_, update) => {
+      @losses.at_stake = ledger.publisher_saved(now, update) catch Violation(found) {
+        fail @losses.explain(found)
+      }
     }
-    :house_saved(request, account) => ledger.judged(request, account)
+    :house_saved(request, account) => @losses.at_stake = ledger.house_saved(request, account)
+    :save_dropped(_, _) => @losses.drop_latest_save(subscriber)
     // No fault excuses a wrong save.
     :sent(_) | :lost(_) | :repeated(_) | :delayed(_, _) | :received(_) | :missed(_) => {}
-    :save_dropped(_, _) | :crashed(_, _) | :restarted(_) => {}
+    :crashed(_, _) | :restarted(_) => {}
   }
 
   ledger.watch_messages(now, event)
   @duty = ledger.advance(now, event)
 }
 
-// Compares the books with what's on the disks when the run is over.
+// Compares the books with the script and the disks when the run is over.
 pub fn Audit.finish(self, disks: Disks) {
   @finish_flow()
   {
     @finish_script()
     @finish_ledgers(disks)
   } catch Violation(found) {
-    fail @traced(found)
+    fail @losses.explain(found)
   }
 }
 
@@ -76,7 +83,7 @@ fn Audit.finish_ledgers(self, disks: Disks) {
   for subscriber, ledger in @ledgers {
     if ledger.owed.first() is some(entry)
         and (not ledger.is_held or @expects_clerk(subscriber, entry.number)) {
-      fail Loss { number: entry.number }.violation(subscriber)
+      fail never_took_effect(subscriber, entry.number)
     }
 
     outbox = disks.outboxes.get(@scenario.publisher_of(subscriber))?.get(subscriber)
@@ -86,8 +93,4 @@ fn Audit.finish_ledgers(self, disks: Disks) {
       fail ledger.violation(:right_record, "the house's disk ends with the wrong record")
     }
   }
-}
-
-fn Audit.ledger(edit self, subscriber: Subscriber) -> edit Ledger {
-  @ledgers.get_or_insert(subscriber, Ledger { subscriber })
 }

@@ -36,7 +36,8 @@ fn wishes_in(script: Script) -> Map<Subscriber, Wishes> {
   wishes
 }
 
-// This comes before the ledger takes the save into account.
+// Each change, decision and cancel that a publisher saves has to be the one that the script has
+// next.
 fn Audit.watch_script(edit self, now: Duration, event: Event) {
   edit all_wishes = @wishes else return
   :publisher_saved(subscriber, update) = event else return

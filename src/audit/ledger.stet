@@ -24,43 +24,57 @@ type Ledger {
   record: Subscription = :not_started,
 }
 
-fn Ledger.publisher_saved(edit self, now: Duration, update: Update) {
+// Enters a publisher's save, and returns what's lost if its disk drops it.
+fn Ledger.publisher_saved(edit self, now: Duration, update: Update) -> Loss? {
   match update {
-    :add(entry) => {
-      if entry.number != @made + 1 {
-        fail @violation(:none_lost, "change #{@made + 1} was saved as #{entry.number}")
-      }
-
-      if @owed.is_empty() { @silent_since = now }
-      @made += 1
-      @owed.push_back(entry)
-    }
-    :resolve(resolution) => {
-      if not @is_held {
-        fail @violation(:held_up, "a clerk touched a change that wasn't rejected")
-      }
-
-      match resolution {
-        :correct(change) => @owed[0].change = change
-        :withdraw => {
-          @removed[@owed[0].number] = :withdrawal
-          @settle_oldest()
-        }
-      }
-
-      @is_held = false
-      @silent_since = now
-    }
-    :cancel(number) => {
-      if not @is_behind_hold(number) {
-        fail @violation(:held_up, "change #{number} was cancelled, but wasn't behind a held change")
-      }
-
-      @removed[number] = :cancellation
-    }
-    // These are the publisher's own bookkeeping. If they're wrong, it shows at the house.
-    :acknowledge | :hold(_) => {}
+    :add(entry) => @enter_change(now, entry)
+    :resolve(resolution) => @enter_decision(now, resolution)
+    :cancel(number) => @enter_cancel(number)
+    // These are the publisher's own bookkeeping. If they're wrong, it shows at the house. If
+    // they're dropped, the publisher resends, and hears the verdict again.
+    :acknowledge | :hold(_) => none
   }
+}
+
+fn Ledger.enter_change(edit self, now: Duration, entry: Entry) -> Loss {
+  if entry.number != @made + 1 {
+    fail @violation(:none_lost, "change #{@made + 1} was saved as #{entry.number}")
+  }
+
+  if @owed.is_empty() { @silent_since = now }
+  @made += 1
+  @owed.push_back(entry)
+  :change(entry.number)
+}
+
+fn Ledger.enter_decision(edit self, now: Duration, resolution: Resolution) -> Loss {
+  if not @is_held {
+    fail @violation(:held_up, "a clerk touched a change that wasn't rejected")
+  }
+
+  number = @owed[0].number
+  @is_held = false
+  @silent_since = now
+  match resolution {
+    :correct(change) => {
+      @owed[0].change = change
+      :change(number)
+    }
+    :withdraw => {
+      @removed[number] = :withdrawal
+      @settle_oldest()
+      :removal(number, :withdrawal)
+    }
+  }
+}
+
+fn Ledger.enter_cancel(edit self, number: Int) -> Loss {
+  if not @is_behind_hold(number) {
+    fail @violation(:held_up, "change #{number} was cancelled, but wasn't behind a held change")
+  }
+
+  @removed[number] = :cancellation
+  :removal(number, :cancellation)
 }
 
 fn Ledger.is_behind_hold(self, number: Int) -> Bool {
@@ -72,8 +86,9 @@ fn Ledger.settle_oldest(edit self) {
   while @owed.first() is some(entry) and @removed.has(entry.number) { @owed.pop_front() }
 }
 
-fn Ledger.judged(edit self, request: Request, account: Account) {
-  if @is_rejected_again(request, account) { return }
+// Enters the house's verdict, and returns what's lost if its disk drops it.
+fn Ledger.house_saved(edit self, request: Request, account: Account) -> Loss? {
+  if @is_rejected_again(request, account) { return none }
   entry = request.entry
   @check_turn(entry)
   expected = record_after(@record, entry.change)
@@ -92,6 +107,8 @@ fn Ledger.judged(edit self, request: Request, account: Account) {
   if account.record != @record {
     fail @violation(:right_record, "change #{entry.number} left the wrong record")
   }
+
+  if account.verdict is :applied { :change(entry.number) } else { none }
 }
 
 // If its disk lied, the house may have forgotten a rejection. Making it again harms nobody.
@@ -135,9 +152,7 @@ fn Ledger.check_turn(self, entry: Entry) {
 fn Ledger.check_left_over(self, queue: Deque<Entry>) {
   for entry in queue {
     number = entry.number
-    if @removed.get(number) is some(removal) {
-      fail Loss { number, removal }.violation(@subscriber)
-    }
+    if @removed.get(number) is some(removal) { fail still_in_outbox(@subscriber, number, removal) }
 
     if number < @due() {
       fail @violation(:others_flow, "change #{number} is still in the outbox after it took effect")
@@ -151,6 +166,15 @@ fn Ledger.check_left_over(self, queue: Deque<Entry>) {
 
 fn Ledger.violation(self, rule: Rule, detail: Str) -> Violation {
   Violation { rule, subscriber: @subscriber, detail }
+}
+
+fn never_took_effect(subscriber: Subscriber, number: Int) -> Violation {
+  Violation { rule: :none_lost, subscriber, detail: "change #{number} never took effect" }
+}
+
+fn still_in_outbox(subscriber: Subscriber, number: Int, removal: Removal) -> Violation {
+  detail = "change #{number} is still in the outbox after {removal.name}"
+  Violation { rule: removal.rule, subscriber, detail }
 }
 
 // Returns none if the change is invalid.

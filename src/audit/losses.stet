@@ -1,45 +1,31 @@
-// What lying disks have lost. The books take each save at its word, so after a loss they find fault
-// with steps that are proper. A report names the loss instead.
+// What lying disks have lost. After a loss, the books and the disks no longer agree, so the audit
+// finds fault with steps that are proper. A report names the loss instead.
 part of audit
 
-// A change, as made or corrected, that didn't take effect. With a removal, it's one that didn't
-// leave the outbox.
-type Loss { number: Int, removal: Removal? = none }
+type Loss =
+  | change(number: Int)            // The change, as made or corrected, didn't take effect.
+  | removal(number: Int, Removal)  // The change didn't leave the outbox.
 
-// This comes before the ledger takes the save into account.
-fn Audit.watch_disks(edit self, event: Event) {
-  match event {
-    :publisher_saved(subscriber, update) => @at_stake = match update {
-      :add(entry) => Loss { number: entry.number }
-      :resolve(:correct(_)) => Loss { number: @ledger(subscriber).due() }
-      :resolve(:withdraw) => Loss { number: @ledger(subscriber).due(), removal: :withdrawal }
-      :cancel(number) => Loss { number, removal: :cancellation }
-      :acknowledge | :hold(_) => none  // The publisher resends, and hears the verdict again.
-    }
-    :house_saved(request, account) => {
-      @at_stake = if account.verdict is :applied {
-        Loss { number: request.entry.number }
-      } else {
-        none
-      }
-    }
-    :save_dropped(_, subscriber) => if @at_stake is some(loss) {
-      _ = @first_losses.get_or_insert(subscriber, loss)
-    }
-    else => {}
-  }
+type Losses {
+  at_stake: Loss? = none,  // What's lost if the latest save is dropped.
+  earliest: Map<Subscriber, Loss> = Map(),
 }
 
-// Puts the subscriber's first loss, if they have one, in place of what the books found.
-fn Audit.traced(self, take found: Violation) -> Violation {
-  @first_losses.get(found.subscriber)?.violation(found.subscriber) else found
+fn Losses.drop_latest_save(edit self, subscriber: Subscriber) {
+  if @at_stake is some(loss) { _ = @earliest.get_or_insert(subscriber, loss) }
 }
 
-fn Loss.violation(self, subscriber: Subscriber) -> Violation {
-  if @removal is some(removal) {
-    detail = "change #{@number} is still in the outbox after {removal.name}"
-    return Violation { rule: removal.rule, subscriber, detail }
+// Puts the subscriber's earliest loss, if they have one, in place of what a check found.
+//
+// This is for the checks that a loss misleads. A publisher's next save follows from its disk and
+// not from the books, and so does whatever is left when the run ends. The other findings stand:
+// - A verdict of the house is harm that's seen as it happens, such as a change applied twice.
+// - A save that the script doesn't call for is no disk's doing, since no disk holds the script.
+// - The checks of flow already ask no more than a node can do with a disk that has lied.
+fn Losses.explain(self, take found: Violation) -> Violation {
+  loss = @earliest.get(found.subscriber) else return found
+  match loss {
+    :change(number) => never_took_effect(found.subscriber, number)
+    :removal(number, removal) => still_in_outbox(found.subscriber, number, removal)
   }
-
-  Violation { rule: :none_lost, subscriber, detail: "change #{@number} never took effect" }
 }
