@@ -58,14 +58,16 @@ pub fn Audit.watch(edit self, now: Duration, event: Event) {
       }
     }
     :house_saved(request, account) => @losses.at_stake = ledger.house_saved(request, account)
-    :save_dropped(_, _) => @losses.drop_latest_save(subscriber)
+    :save_dropped(_, _) => {
+      ledger.has_disk_lied = true
+      @losses.drop_latest_save(subscriber)
+    }
     // No fault excuses a wrong save.
     :sent(_) | :lost(_) | :repeated(_) | :delayed(_, _) | :received(_) | :missed(_) => {}
     :crashed(_, _) | :restarted(_) => {}
   }
 
-  ledger.watch_messages(now, event)
-  @duty = ledger.advance(now, event)
+  @duty = ledger.follow(now, event)
 }
 
 // Compares the books with the script and the disks when the run is over.

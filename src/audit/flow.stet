@@ -13,7 +13,6 @@ type Stage =
   | sent(Serial)
   | judged(Serial)  // The publisher has yet to save the verdict.
   | held
-  | unknown  // A disk lied, so the nodes may not know of it. The other rules catch the harm.
 
 table Task     | if_neglected: Str {
   judge        | "the house ignored the request"
@@ -41,7 +40,7 @@ fn Audit.watch_nodes(edit self, now: Duration, event: Event) {
       served.retain(subscriber => @ledgers[subscriber].needs_publisher())
       for subscriber in served {
         edit ledger = @ledgers[subscriber]
-        if ledger.stage is not :unknown { ledger.end_silence(now) }
+        if not ledger.has_disk_lied { ledger.end_silence(now, ledger.allowed_silence()) }
       }
     }
     :restarted(node) => {
@@ -71,28 +70,53 @@ fn Audit.finish_flow(self) {
 
 // Once this is false, only a new change or a clerk's decision gives the publisher more to do.
 fn Ledger.needs_publisher(self) -> Bool {
-  @stage is :judged(_) or not (@is_held or @owed.is_empty())
+  awaits_verdict = @stage is :judged(_) and not @has_disk_lied
+  awaits_verdict or not (@is_held or @owed.is_empty())
 }
 
-fn Ledger.watch_messages(edit self, now: Duration, event: Event) {
+// Returns any duty that the event gives a node.
+fn Ledger.follow(edit self, now: Duration, event: Event) -> Duty? {
   if event is :sent(_) | :repeated(_) { @in_transit += 1 }
   if event is :lost(_) | :received(_) | :missed(_) { @in_transit -= 1 }
 
-  match (@stage, event) {
-    (:sent(serial) | :judged(serial), :sent(:request(other))) if other.serial != serial => {}
-    (_, :sent(:request(_))) | (:judged(_), :publisher_saved(_, :acknowledge)) => @end_silence(now)
+  if @has_disk_lied {
+    @time_any_request(now, event)
+    return none
+  }
+
+  @time_current_request(now, event)
+  @advance(now, event)
+}
+
+// Once a disk has lied, the nodes may disagree about how far a change has got, so its stage is no
+// longer followed. The publisher only has to keep sending, and the other rules catch any harm.
+fn Ledger.time_any_request(edit self, now: Duration, event: Event) {
+  match event {
+    :sent(:request(_)) => @end_silence(now, longest_silence)
     // Late copies may settle a change long after the resending has ended. The next one's turn has
     // only now come.
-    (:unknown, :publisher_saved(_, :acknowledge)) => @silent_since = now
+    :publisher_saved(_, :acknowledge) => @silent_since = now
     else => {}
   }
 }
 
-// A publisher's silence is measured when it ends, be that by a request, a late reply or a crash. A
-// change is to be sent as soon as its turn comes, and again as soon as its publisher restarts.
-fn Ledger.end_silence(edit self, now: Duration) {
-  is_due_at_once = @stage is :unsent or (@has_restarted and @stage is not :unknown)
-  allowed = if is_due_at_once { 0s } else { longest_silence }
+fn Ledger.time_current_request(edit self, now: Duration, event: Event) {
+  match (@stage, event) {
+    (:sent(serial) | :judged(serial), :sent(:request(other))) if other.serial != serial => {}
+    (_, :sent(:request(_))) | (:judged(_), :publisher_saved(_, :acknowledge)) => {
+      @end_silence(now, @allowed_silence())
+    }
+    else => {}
+  }
+}
+
+// A change is to be sent as soon as its turn comes, and again as soon as its publisher restarts.
+fn Ledger.allowed_silence(self) -> Duration {
+  if @stage is :unsent or @has_restarted { 0s } else { longest_silence }
+}
+
+// A publisher's silence is measured when it ends, be that by a request, a late reply or a crash.
+fn Ledger.end_silence(edit self, now: Duration, allowed: Duration) {
   silence = now - @silent_since
   if silence > allowed and not @is_held and @owed.first() is some(entry) {
     fail @violation(:others_flow, "change #{entry.number} went unsent for {silence}")
@@ -105,7 +129,6 @@ fn Ledger.end_silence(edit self, now: Duration) {
 // Moves on to the next stage, and returns any duty that the event gives a node.
 fn Ledger.advance(edit self, now: Duration, event: Event) -> Duty? {
   match (@stage, event) {
-    (:unknown, _) | (_, :save_dropped(_, _)) => @stage = :unknown
     (:unsent, :sent(:request(request))) => @stage = :sent(request.serial)
     (:sent(serial), :received(:request(request))) if request.serial == serial => {
       return @duty(:judge, serial, now)

@@ -22,6 +22,7 @@ type Ledger {
   stage: Stage = :unsent,
   in_transit: Int = 0,  // How many copies of this subscriber's messages are on their way.
   record: Subscription = :not_started,
+  has_disk_lied: Bool = false,  // A save for this subscriber was dropped, with or without a loss.
 }
 
 // Enters a publisher's save, and returns what's lost if its disk drops it.
@@ -113,7 +114,7 @@ fn Ledger.house_saved(edit self, request: Request, account: Account) -> Loss? {
 
 // If its disk lied, the house may have forgotten a rejection. Making it again harms nobody.
 fn Ledger.is_rejected_again(self, request: Request, account: Account) -> Bool {
-  @stage is :unknown
+  @has_disk_lied
     and request == @last_rejected
     and account.verdict is :rejected(_)
     and account.record == @record
