@@ -81,37 +81,44 @@ fn undamaged_text(number: Int, bytes: [u8]) -> Str {
 
 // A decision may come before its change, so this needs the whole file.
 fn Script.check_change_numbers(self) {
-  var made = Map<Subscriber, Int>()
-  for line in @lines {
-    if line.action is :change(subscriber, _) { made.increment(subscriber) }
-  }
-
-  early = @early_cancels()
+  changes = @change_places()
   for line in @lines {
     :decision(subscriber, change_number, _) | :cancel(subscriber, change_number) =
       line.action else continue
-    if change_number > (made.get(subscriber) else 0) {
-      fail BadLine { number: line.number, problem: :no_such_change }
-    }
+    made = changes.get(subscriber)?.get(change_number - 1)
+      else fail BadLine { number: line.number, problem: :no_such_change }
 
-    if early.has(line.number) {
+    if line.action is :cancel(_, _) and line.place() < made {
       fail BadLine { number: line.number, problem: :cancel_too_early }
     }
   }
 }
 
-// The lines of the cancels that are taken before their change has been made.
-fn Script.early_cancels(self) -> Set<Int> {
-  var early = Set<Int>(), made = Map<Subscriber, Int>()
-  if not @has_cancel() { return early }
-  for line in @lines.sorted_by(line => (line.at, line.number)) {
-    if line.action is :change(subscriber, _) { made.increment(subscriber) }
-    :cancel(subscriber, change_number) = line.action else continue
-    if change_number > (made.get(subscriber) else 0) { early.add(line.number) }
+// The places of each subscriber's changes, from their #1 on. To save memory, it leaves out those
+// who have no decision or cancel.
+fn Script.change_places(self) -> Map<Subscriber, List<Place>> {
+  var places = Map<Subscriber, List<Place>>()
+  for line in @lines {
+    if line.action is :decision(subscriber, _, _) | :cancel(subscriber, _) {
+      places[subscriber] = []
+    }
   }
 
-  early
+  for line in @lines {
+    :change(subscriber, _) = line.action else continue
+    if edit places.get(subscriber) is some(theirs) { theirs.push(line.place()) }
+  }
+
+  for _, edit theirs in places { theirs.sort() }
+  places
 }
+
+// Lines are taken in order of time, and ties in the file's order.
+type Place { at: Duration, line_number: Int }
+
+Place is Ordered
+
+fn Line.place(self) -> Place { Place { at: @at, line_number: @number } }
 
 pub fn Script.has_cancel(self) -> Bool { @lines.any(line => line.action is :cancel(_, _)) }
 
