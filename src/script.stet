@@ -24,30 +24,46 @@ pub data Line { number: Int, at: Period, action: Action }
 // The lines that do something, in the file's order.
 pub data Script { lines: List<Line> }
 
-pub data BadLine { number: Int, problem: Problem, character: Char? = none }
+pub data BadLine { number: Int, problem: Problem }
 
-// The character goes by its number, since a terminal would hide it or obey it.
 pub BadLine is Shown {
-  fn text(self) -> LogLine {
-    character = @character else return "line {@number}: {@problem.message}"
-    "line {@number}: {@problem.message}, U+{Int(character).hex(4).upper_ascii()}"
-  }
+  fn text(self) -> LogLine { "line {@number}: {@problem.message()}" }
 }
 
-pub table Problem   | message: LogLine {
-  not_utf8          | "it isn't UTF-8 text"
-  control_character | "it has a control character"
-  bad_time          | "expected a length of time, such as 250ms, 30s or 1h30m"
-  bad_subscriber    | "expected a subscriber's number, from 1"
-  bad_call          | "expected start, suspend, move or cancel"
-  bad_change        | "expected start, suspend or move"
-  bad_number        | "expected a change's number, such as #1"
-  bad_decision      | "expected correct or withdraw"
-  bad_node          | "expected house, or publisher and its number"
-  extra_words       | "it has too many words"
-  no_such_change    | "the file has no such change for that subscriber"
-  cancel_too_early  | "the file makes that change only after this cancel"
-  no_such_publisher | "that publisher's number is above --publishers"
+pub type Problem =
+  | not_utf8
+  | control_character(Char)
+  | bad_time
+  | bad_subscriber
+  | bad_call
+  | bad_change
+  | bad_number
+  | bad_decision
+  | bad_node
+  | extra_words
+  | no_such_change
+  | cancel_too_early
+  | no_such_publisher
+
+fn Problem.message(self) -> LogLine {
+  match self {
+    :not_utf8 => "it isn't UTF-8 text"
+    // The character goes by its number, since a terminal would hide it or obey it.
+    :control_character(character) => {
+      "it has a control character, U+{Int(character).hex(4).upper_ascii()}"
+    }
+    :bad_time => "expected a length of time, such as 250ms, 30s or 1h30m"
+    :bad_subscriber => "expected a subscriber's number, from 1"
+    :bad_call => "expected start, suspend, move or cancel"
+    :bad_change => "expected start, suspend or move"
+    :bad_number => "expected a change's number, such as #1"
+    :bad_decision => "expected correct or withdraw"
+    :bad_node => "expected house, or publisher and its number"
+    :extra_words => "it has too many words"
+    :no_such_change => "the file has no such change for that subscriber"
+    :cancel_too_early => "the file makes that change only after this cancel"
+    :no_such_publisher => "that publisher's number is above --publishers"
+  }
 }
 
 pub fn parse(file: [u8], publishers: Int) -> Script {
@@ -72,7 +88,7 @@ fn undamaged_text(number: Int, bytes: [u8]) -> Str {
   text = bytes.utf8() else fail BadLine { number, problem: :not_utf8 }
   for character in text.chars {
     if character is '\u{0}'..='\u{1f}' | '\u{7f}'..='\u{9f}' and character != '\t' {
-      fail BadLine { number, problem: :control_character, character }
+      fail BadLine { number, problem: :control_character(character) }
     }
   }
 

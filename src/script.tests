@@ -89,7 +89,6 @@ test "a decision names one of its subscriber's changes, wherever that is in the 
   expect parse("0s clerk {each("4 #3", "5 #2", "6 #1")} withdraw{changes}", 3) fails BadLine {
     number: 1,
     problem: :no_such_change,
-    character: none,
   }
 }
 
