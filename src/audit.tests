@@ -4,7 +4,7 @@ import ./events { Message }
 import ./messages { Reply }
 import ./scenario { Percent }
 import ./script
-import ./simulator
+import ./simulator { Ending }
 
 const ann = Subscriber(1)
 const start = Change.start("1 Elm St")
@@ -37,6 +37,31 @@ fn audited(events: [Event], scenario: Scenario = Scenario {}) -> Audit {
   audit
 }
 
+// What came of running the simulator under the audit.
+pub data AuditedRun {
+  audit: Audit,
+  events: List<Event> = [],  // These include the one that the audit stopped at, if it did.
+  ending: Ending? = none,    // There's none if the audit stopped the run.
+  violation: Violation? = none,
+}
+
+pub fn run_under_audit(scenario: Scenario, seed: Int, script: Script? = none) -> AuditedRun {
+  var run = AuditedRun { audit: Audit(scenario, script) }
+  {
+    ending = simulator.run(scenario, seed, (now, event) => {
+      run.events.push(event)
+      run.audit.watch(now, event)
+    }, script)
+
+    run.ending = ending
+    run.audit.finish(ending.disks)
+  } catch Violation(violation) {
+    run.violation = violation
+  }
+
+  run
+}
+
 test "simulated runs pass" {
   scenario = Scenario {
     mistakes: each(0, 10, 100),
@@ -47,9 +72,7 @@ test "simulated runs pass" {
     crashes: each(0, 200),
   }
 
-  var audit = Audit(scenario)
-  disks = simulator.run(scenario, each(0..5), (now, event) => audit.watch(now, event)).disks
-  audit.finish(disks)
+  expect run_under_audit(scenario, each(0..5)).violation == none
 }
 
 test "it catches a change that's lost" {
@@ -431,12 +454,7 @@ test "a run with lying disks ends, and the audit catches its lost and repeated c
   scenario = Scenario { dropped_saves: 2 }
   var broken = Set<Rule>()
   for seed in 0..50 {
-    var audit = Audit(scenario)
-    audit.finish(
-      simulator.run(scenario, seed, (now, event) => audit.watch(now, event)).disks
-    ) catch Violation(violation) {
-      broken.add(violation.rule)
-    }
+    if run_under_audit(scenario, seed).violation is some(violation) { broken.add(violation.rule) }
   }
 
   expect broken.has(:none_lost) and broken.has(:only_once)
@@ -470,10 +488,9 @@ test "any scenario with honest disks passes, and saves every change that it was 
     max_delay: Int(seconds.2) * 1s,
   }
 
-  var audit = Audit(scenario)
-  disks = simulator.run(scenario, seed, (now, event) => audit.watch(now, event)).disks
-  audit.finish(disks)
-  expect audit.ledgers.values().sum(ledger => ledger.made) == changes
+  run = run_under_audit(scenario, seed)
+  expect run.violation == none
+  expect run.audit.ledgers.values().sum(ledger => ledger.made) == changes
 }
 
 // Whether anybody is the worse for a run. It goes by how the whole run turns out, and shares
@@ -509,14 +526,7 @@ fn does_harm(scenario: Scenario, seed: Int) -> Bool {
 }
 
 fn is_broken(scenario: Scenario, seed: Int) -> Bool {
-  var audit = Audit(scenario)
-  audit.finish(
-    simulator.run(scenario, seed, (now, event) => audit.watch(now, event)).disks
-  ) catch Violation(_) {
-    return true
-  }
-
-  false
+  run_under_audit(scenario, seed).violation is not none
 }
 
 test "with lying disks, the audit fails just the runs that did harm" (
@@ -791,18 +801,10 @@ test "with lying disks, a report names what was dropped, and blames no cancel or
   for seed in Int(first_seed)..Int(first_seed) + 50 {
     var rng = random.new(seed)
     day = script.parse(busy_day(edit rng), scenario.publishers)
-    var audit = Audit(scenario, day), seen = List<Event>(), is_over = false
-    {
-      ending = simulator.run(scenario, seed, (now, event) => {
-        seen.push(event)
-        audit.watch(now, event)
-      }, day)
-
-      is_over = true
-      audit.finish(ending.disks)
-    } catch Violation(violation) {
-      theirs = seen.filter(event => event.subscriber() == violation.subscriber)
-      expect true_report(theirs, is_over) == (violation.rule, violation.detail)
-    }
+    run = run_under_audit(scenario, seed, day)
+    violation = run.violation else continue
+    theirs = run.events.filter(event => event.subscriber() == violation.subscriber)
+    expect true_report(theirs, is_over: run.ending is not none)
+      == (violation.rule, violation.detail)
   }
 }

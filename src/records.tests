@@ -1,4 +1,4 @@
-import ./audit { Audit, Violation }
+import ./audit { Violation, run_under_audit }
 import ./backlog { UnusedLine }
 import ./disks { Disks }
 import ./house { Account }
@@ -158,7 +158,8 @@ fn Plain.notes(self) -> List<Text> {
   notes
 }
 
-// What the tickets say --records prints. It has no nodes, no network, no clock and no outages.
+// What --records has to print, by README.md's rules for a script. This model has no nodes, no
+// network, no clock and no outages.
 fn plain_records(day: [(Tick, Deed)], no_clerk: Bool) -> List<Text> {
   in_turn = List
     .filled_by(day.size, index => (index + 1, day[index].1))
@@ -197,11 +198,9 @@ fn plain_records(day: [(Tick, Deed)], no_clerk: Bool) -> List<Text> {
 }
 
 fn audited_records(day: [(Tick, Deed)], scenario: Scenario, seed: Int) -> List<Text> {
-  parsed = script.parse(file_of(day), scenario.publishers)
-  var audit = Audit(scenario, parsed)
-  ending = simulator.run(scenario, seed, (now, event) => audit.watch(now, event), parsed)
-  audit.finish(ending.disks)
-  lines(scenario, ending)
+  run = run_under_audit(scenario, seed, script.parse(file_of(day), scenario.publishers))
+  if run.violation is some(violation) { fail violation }
+  lines(scenario, run.ending else panic("a run that passed has ended"))
 }
 
 test "with honest disks, a script's changes, decisions and cancels alone decide the records" (
