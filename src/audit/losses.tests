@@ -130,6 +130,24 @@ test "a change that a disk dropped is reported as lost, and not as held up" {
   expect audit.finish(Disks()) fails Violation { rule: :none_lost, .. }
 }
 
+test "a loss is named in place of a publisher's next save, but not of the findings that stand" {
+  text = "0s 1 start 1 Elm St\n0s 1 move 2 Oak St"
+  lost = [made(1, start), Event.save_dropped(:publisher(1), ann)]
+  (next, detail) = each(
+    (made(1, move), "change #1 never took effect"),
+    (applied(1, start, moved), "change #1 left the wrong record"),
+    (made(1, :suspend), "change #2 isn't the script's, or came early"),
+    (Event.missed(reply(ann, 1)), "a node that's up missed a message"),
+    (Event.sent(reply(ann, 1)), "a message that wasn't lost never arrived"),
+  )
+  audited_against(text, lost + [next]).finish(Disks()) catch Violation(violation) {
+    expect violation.detail == detail
+    return
+  }
+
+  panic("the run passed")
+}
+
 test "the house's disk does no harm by dropping a last move to the same address" {
   stay = Change.move("1 Elm St")
   var disks = Disks()
