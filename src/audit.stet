@@ -40,7 +40,7 @@ pub fn Audit.new(scenario: Scenario, script: Script? = none) -> Audit {
 }
 
 // Fails at the first event that breaks a rule. If it breaks several, the first check to fail gives
-// the report.
+// the report. `Losses.explain` says why only some findings go through it, here and in `finish`.
 pub fn Audit.watch(edit self, now: Duration, event: Event) {
   // The duty that the last event left has to be checked before this one leaves another.
   @check_duty(now, event)
@@ -62,7 +62,7 @@ pub fn Audit.watch(edit self, now: Duration, event: Event) {
       ledger.has_disk_lied = true
       @losses.drop_latest_save(subscriber)
     }
-    // No fault excuses a wrong save.
+    // These leave the books alone, so no fault excuses a wrong save.
     :sent(_) | :lost(_) | :repeated(_) | :delayed(_, _) | :received(_) | :missed(_) => {}
     :crashed(_, _) | :restarted(_) => {}
   }

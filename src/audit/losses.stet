@@ -18,10 +18,10 @@ fn Losses.drop_latest_save(edit self, subscriber: Subscriber) {
 // Puts the subscriber's earliest loss, if they have one, in place of what a check found.
 //
 // This is for the checks that a loss misleads. A publisher's next save follows from its disk and
-// not from the books, and so does whatever is left when the run ends. The other findings stand:
+// not from the books, and so do the outboxes and records at the end. The other findings stand:
 // - A verdict of the house is harm that's seen as it happens, such as a change applied twice.
 // - A save that the script doesn't call for is no disk's doing, since no disk holds the script.
-// - The checks of flow already ask no more than a node can do with a disk that has lied.
+// - flow.stet already asks no more than a node can do with a disk that has lied.
 fn Losses.explain(self, take found: Violation) -> Violation {
   loss = @earliest.get(found.subscriber) else return found
   match loss {

@@ -20,7 +20,6 @@ fn Simulator.take_line(edit self, line: Line) {
     :cancel(subscriber, change_number) => {
       cancel = ScriptedCancel { at: line.at, line_number: line.number, change_number }
       @backlog.add_cancel(subscriber, cancel)
-
       @take_cancel(subscriber)
     }
     :outage(node, length) => @begin_outage(node, length)

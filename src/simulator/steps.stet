@@ -32,6 +32,8 @@ fn Simulator.run_publisher(
     match effect {
       :save(update) => {
         @save_outbox(subscriber, update)
+
+        // Left until after the step, this would draw in another order, and alter what a seed gives.
         if update is :hold(_) { @announce_hold(subscriber) }
         has_saved = true
       }

@@ -15,7 +15,7 @@ fn Simulator.take_call(edit self, subscriber: Subscriber) {
   if @is_scripted { @make_scripted_change(subscriber) } else { @make_drawn_change(subscriber) }
 }
 
-// A hold is what a clerk waits for, and so does any cancel that's due.
+// Both the clerk and any cancel that's due have been waiting for a hold.
 fn Simulator.announce_hold(edit self, subscriber: Subscriber) {
   @call_to_cancel(subscriber)
   @send_for_clerk(subscriber)
